@@ -1,0 +1,4 @@
+// Learns how each option's reward fades with repetition and recovers with rest, and plans a short
+// rotation that doesn't wear out the favorites.
+
+pub module
