@@ -1,0 +1,84 @@
+// Keeps one option's responses, and fits its recovery curve to them.
+
+// Far beyond any real reward, and small enough that a sum of squares can't overflow.
+pub type Reward = F64 where -1e100 <= it <= 1e100
+
+// The responses to uses at one rest. In a curve it also stands for the shorter rests, back to the
+// step before.
+pub data Step { rest: Size, reward: Reward, responses: Size } where responses > 0
+
+// The mean response at each rest that has had one, from the shortest rest to the longest.
+pub type Responses { pub readonly by_rest: List<Step> = [] }
+
+// Reward against rest, as a staircase.
+pub type Curve { pub readonly steps: List<Step> }
+  claim @steps.size > 0
+  claim rises(@steps)
+
+spec fn rises(steps: [Step]) -> Bool {
+  every later in 0..steps.size {
+    every earlier in 0..later { steps[earlier].reward <= steps[later].reward }
+  }
+}
+
+pub fn Responses.add(edit self, rest: Size, reward: Reward) {
+  response = Step { rest, reward, responses: 1 }
+  at = @by_rest.partition_point(step => step.rest < rest)
+  if at < @by_rest.size and @by_rest[at].rest == rest {
+    @by_rest[at] = pooled(@by_rest[at], response)
+  } else {
+    @by_rest.insert(at, response)
+  }
+}
+
+// Returns the curve with the least squared error of all that never fall, or none if there are no
+// responses. This is isotonic regression: wherever the means fall, neighboring rests are pooled.
+pub fn Responses.fit(self) -> Curve? {
+  claim (result is none) == @by_rest.is_empty()
+
+  if @by_rest.is_empty() { return none }
+  var steps = List<Step>()
+  for seen in @by_rest {
+    var step = seen
+    while steps.last() is some(shorter) and shorter.reward >= step.reward {
+      step = pooled(shorter, step)
+      _ = steps.pop()
+    }
+
+    steps.push(step)
+  }
+
+  Curve { steps }
+}
+
+// Returns the reward to expect after a rest. A rest that has had no responses gets the reward of
+// the next longer one that has, or of the longest.
+pub fn Curve.reward_at(self, rest: Size) -> F64 {
+  at = @steps.find_where(step => rest <= step.rest) else (@steps.size - 1)
+  @steps[at].reward
+}
+
+pub proof fn never_falls(curve: Curve, shorter: Size, longer: Size) {
+  require shorter <= longer
+
+  claim curve.reward_at(shorter) <= curve.reward_at(longer)
+}
+
+fn pooled(shorter: Step, longer: Step) -> Step {
+  responses = shorter.responses + longer.responses
+
+  // Moving at most halfway from the heavier mean keeps the result between the two despite rounding,
+  // and leaves equal means exactly as they were.
+  (heavy, light) = if shorter.responses >= longer.responses {
+    (shorter, longer)
+  } else {
+    (longer, shorter)
+  }
+
+  share = F64(light.responses) / F64(responses)
+  Step {
+    rest: longer.rest,
+    reward: heavy.reward + (light.reward - heavy.reward) * share,
+    responses,
+  }
+}
