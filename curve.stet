@@ -8,7 +8,7 @@ pub type Reward = F64 where -1e100 <= it <= 1e100
 pub data Step { rest: Size, reward: Reward, responses: Size } where responses > 0
 
 // The mean response at each rest that has had one, from the shortest rest to the longest.
-pub type Responses { pub readonly by_rest: List<Step> = [] }
+pub type Responses { pub readonly by_rest: List<Step> }
 
 // Reward against rest, as a staircase.
 pub type Curve { pub readonly steps: List<Step> }
@@ -20,6 +20,8 @@ spec fn rises(steps: [Step]) -> Bool {
     every earlier in 0..later { steps[earlier].reward <= steps[later].reward }
   }
 }
+
+pub fn Responses.new() -> Responses { Responses { by_rest: [] } }
 
 pub fn Responses.add(edit self, rest: Size, reward: Reward) {
   response = Step { rest, reward, responses: 1 }

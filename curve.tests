@@ -1,5 +1,5 @@
 fn fitted(responses: [(Int, F64)]) -> Curve {
-  var kept = Responses {}
+  var kept = Responses()
   for (rest, reward) in responses { kept.add(rest, reward) }
   kept.fit() else panic("there are responses")
 }
@@ -8,7 +8,7 @@ fn first_rewards(curve: Curve, count: Size) -> List<F64> {
   List.filled_by(count, rest => curve.reward_at(rest))
 }
 
-expect Responses {}.fit() is none
+expect Responses().fit() is none
 
 test "means that rise are kept, in whatever order they came" {
   curve = fitted([(2, 9.0), (0, 1.0), (1, 4.0), (0, 3.0)])

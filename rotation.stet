@@ -1,4 +1,117 @@
 // Learns how each option's reward fades with repetition and recovers with rest, and plans a short
 // rotation that doesn't wear out the favorites.
+//
+// Time is counted in turns, and each audience has its own. An option's rest is the number of that
+// audience's turns since its last use. All audiences' responses teach the same curves.
 
 pub module
+
+import ./audience { Audience, is_one_turn_later }
+import ./curve { Responses }
+
+pub type Reward = curve.Reward
+
+pub type Curve = curve.Curve
+pub type Step = curve.Step
+
+pub type Problem = unknown_option(Text) | duplicate_option(Text) | bad_reward(F64)
+
+Problem is Shown {
+  fn text(self) -> Text {
+    match self {
+      :unknown_option(name) => "there's no option named \"{name}\""
+      :duplicate_option(name) => "there's already an option named \"{name}\""
+      :bad_reward(reward) => "a reward must be from -1e100 to 1e100, but this one is {reward}"
+    }
+  }
+}
+
+// How many turns past its minimum rest an option keeps recovering, unless the caller says.
+const default_recovery = 10
+
+type Option { min_rest: Size, full_rest: Size, responses: Responses = Responses() }
+
+pub type Planner { options: Map<Text, Option>, audiences: Map<Text, Audience> }
+
+pub fn Planner.new() -> Planner { Planner { options: Map(), audiences: Map() } }
+
+// Adds an option for all audiences. It's never chosen until `min_rest` turns have passed since its
+// last use. After `full_rest` turns it counts as fully recovered, as it does before its first use.
+pub fn Planner.add_option(edit self, name: Str, min_rest: Size = 0, full_rest: Size? = none)
+    fails Problem {
+  claim fails == (old @options).has(name)
+  claim if succeeds { @min_rest(name) == min_rest } else { identical(self, old self) }
+  claim every other: Text {
+    other == name or @min_rest(other) == (old self).min_rest(other)
+  }
+
+  claim identical(@audiences, old @audiences)
+
+  if @options.has(name) { fail :duplicate_option(name) }
+  @options[name] = Option { min_rest, full_rest: full_rest else (min_rest + default_recovery) }
+}
+
+// Reports that an audience was given an option, which takes one of its turns, and how well that
+// went. A higher reward is better. The option needn't be the planned one, or even be ready.
+pub fn Planner.record(edit self, audience: Str, option: Str, reward: F64) fails Problem {
+  claim fails == (not (old @options).has(option) or Reward.of(reward) is none)
+  claim if succeeds {
+    took_turn(old self, self, audience, option)
+  } else {
+    identical(self, old self)
+  }
+
+  checked = Reward.of(reward) else fail :bad_reward(reward)
+  edit chosen = @options.get(option) else fail :unknown_option(option)
+  edit history = @audiences.get_or_insert(audience, Audience())
+  chosen.responses.add(chosen.rest_on_curve(history.rest(option)), checked)
+  history.use(option)
+}
+
+// Lets one of an audience's turns pass with nothing chosen, so that every option rests.
+pub fn Planner.skip_turn(edit self, audience: Str) {
+  claim every option: Text {
+    is_one_turn_later((old self).rest(audience, option), @rest(audience, option))
+  }
+
+  claim keeps_other_audiences(old self, self, audience)
+
+  @audiences.get_or_insert(audience, Audience()).skip_turn()
+}
+
+// Returns how many of an audience's turns have passed since it had an option, or none if it never
+// has.
+pub fn Planner.rest(self, audience: Str, option: Str) -> Size? {
+  (try @audiences.get(audience)).rest(option)
+}
+
+// Returns an option's minimum rest, or none if there's no such option.
+pub fn Planner.min_rest(self, option: Str) -> Size? { @options.get(option)?.min_rest }
+
+// Returns an option's fitted recovery curve, or none if it has had no responses.
+pub fn Planner.curve(self, option: Str) -> Curve? fails Problem {
+  found = @options.get(option) else fail :unknown_option(option)
+  found.responses.fit()
+}
+
+// The curve is flat from the full rest on, so longer rests and first uses all count as that one.
+fn Option.rest_on_curve(self, rest: Size?) -> Size { min(rest else @full_rest, @full_rest) }
+
+// The option's rest starts again, the audience's other options rest a turn longer, and no other
+// audience is touched.
+spec fn took_turn(before: Planner, after: Planner, audience: Str, option: Str) -> Bool {
+  after.rest(audience, option) == 0
+    and (every other: Text {
+      other == option
+        or is_one_turn_later(before.rest(audience, other), after.rest(audience, other))
+    })
+    and keeps_other_audiences(before, after, audience)
+}
+
+spec fn keeps_other_audiences(before: Planner, after: Planner, audience: Str) -> Bool {
+  every other: Text {
+    every option: Text {
+      other == audience or after.rest(other, option) == before.rest(other, option)
+    }
+  }
+}
