@@ -1,0 +1,96 @@
+import random
+
+// An option whose score by rest is `scores`, and stays at the last of them after that.
+data Sample { min_rest: Size = 0, rest: Size? = none, scores: List<F64> }
+
+fn Sample.score(self, rest: Size?) -> F64 { @scores[min(rest else 99, @scores.size - 1)] }
+
+fn best_of(samples: [Sample], lookahead: Lookahead) -> List<Pick> {
+  candidates = samples.map(sample => Candidate {
+    min_rest: sample.min_rest,
+    rest: sample.rest,
+    first_scores: List.filled_by(
+      lookahead,
+      turn => sample.score(sample.rest.map(rest => rest + turn)),
+    ),
+    repeat_scores: List.filled_by(lookahead, rest => sample.score(rest)),
+  })
+
+  best_rotation(candidates, lookahead)
+}
+
+expect best_of([], 2) == [none, none]
+
+test "the favorite is saved when it will soon be worth much more" {
+  samples = [Sample { rest: 0, scores: [5.0, 20.0] }, Sample { scores: [4.0] }]
+  expect best_of(samples, 1) == [some(0)]
+  expect best_of(samples, 4) == [some(1), some(0), some(1), some(0)]
+}
+
+test "a turn is empty while nothing has had its minimum rest" {
+  expect best_of([Sample { min_rest: 2, rest: 1, scores: [1.0] }], 5)
+    == [none, some(0), none, none, some(0)]
+}
+
+test "a turn isn't left empty to avoid a negative score" {
+  samples = [Sample { min_rest: 2, scores: [-1.0] }, Sample { min_rest: 1, scores: [-9.0] }]
+  expect best_of(samples, 3) == [some(1), some(0), some(1)]
+}
+
+test "equal options take turns, starting with the longest rested" {
+  samples = [
+    Sample { rest: 0, scores: [1.0] },
+    Sample { rest: 4, scores: [1.0] },
+    Sample { scores: [1.0] },
+  ]
+  expect best_of(samples, 6) == [some(2), some(1), some(0), some(2), some(1), some(0)]
+}
+
+// The fewest empty turns that the coming turns can have, and the best score with that many. It
+// tries every ready option at every turn. If `picks` is given, it follows those instead.
+fn exhaustive(samples: [Sample], turns: Int, picks: [Pick]) -> (Int, F64) {
+  if turns == 0 { return (0, 0.0) }
+  var ways = List<Pick>()
+  for index, sample in samples {
+    if (sample.rest else 99) >= sample.min_rest { ways.push(index) }
+  }
+
+  if ways.is_empty() { ways.push(none) }
+  if not picks.is_empty() {
+    expect ways.has(picks[0])
+    ways = [picks[0]]
+  }
+
+  outcomes = ways.map(way => {
+    var next = copy samples
+    for index, edit sample in next {
+      sample.rest = if way == index { 0 } else { sample.rest.map(rest => rest + 1) }
+    }
+
+    (empty, score) = exhaustive(next, turns - 1, picks.last_items(turns - 1))
+    now = if way is some(index) { samples[index].score(samples[index].rest) } else { 0.0 }
+    (empty + Int(way is none), now + 0.9 * score)
+  })
+
+  outcomes.min_by(((empty, score)) => (empty, -score)) else panic("there's always a way")
+}
+
+fn random_sample(edit rng: random.Rng) -> Sample {
+  Sample {
+    min_rest: rng.below(2) * rng.below(7),
+    rest: if rng.chance(0.2) { none } else { rng.below(5) },
+    scores: List
+      .filled_by(rng.between(1, 7), _ => rng.between(-3, 12))
+      .sorted()
+      .map(score => F64(score)),
+  }
+}
+
+test "no rotation beats the one that's found" (seed: u32) {
+  var rng = random.new(seed)
+  samples = List.filled_by(rng.between(1, 7), _ => random_sample(edit rng))
+  lookahead = rng.between(1, if samples.size <= 2 { 8 } else { 4 })
+  picks = best_of(samples, lookahead)
+  expect picks.size == lookahead
+  expect exhaustive(samples, lookahead, picks) == exhaustive(samples, lookahead, [])
+}
