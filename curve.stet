@@ -21,6 +21,9 @@ spec fn rises(steps: [Step]) -> Bool {
   }
 }
 
+// A curve is flat from its option's full rest on, so longer rests and first uses count as that one.
+pub fn counted_rest(rest: Size?, full_rest: Size) -> Size { min(rest else full_rest, full_rest) }
+
 pub fn Responses.new() -> Responses { Responses { by_rest: [] } }
 
 pub fn Responses.add(edit self, rest: Size, reward: Reward) {

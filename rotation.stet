@@ -8,11 +8,21 @@ pub module
 
 import ./audience { Audience, is_one_turn_later }
 import ./curve { Responses }
+import ./outlook { Outlook }
+import ./search { Candidate }
 
 pub type Reward = curve.Reward
 
 pub type Curve = curve.Curve
 pub type Step = curve.Step
+
+pub type Lookahead = search.Lookahead
+
+// What to do in one turn. After `:none_ready`, call `skip_turn` to let the options rest.
+pub type Choice = use(Text) | none_ready
+
+// `rotation` has a choice for each turn of the lookahead, and begins with `next`.
+pub data Plan { next: Choice, rotation: List<Choice> }
 
 pub type Problem = unknown_option(Text) | duplicate_option(Text) | bad_reward(F64)
 
@@ -31,9 +41,16 @@ const default_recovery = 10
 
 type Option { min_rest: Size, full_rest: Size, responses: Responses = Responses() }
 
-pub type Planner { options: Map<Text, Option>, audiences: Map<Text, Audience> }
+pub type Planner {
+  options: Map<Text, Option>,
+  audiences: Map<Text, Audience>,
+  lookahead: Lookahead,
+}
 
-pub fn Planner.new() -> Planner { Planner { options: Map(), audiences: Map() } }
+// `lookahead` is how many turns each plan covers.
+pub fn Planner.new(lookahead: Lookahead = 5) -> Planner {
+  Planner { options: Map(), audiences: Map(), lookahead }
+}
 
 // Adds an option for all audiences. It's never chosen until `min_rest` turns have passed since its
 // last use. After `full_rest` turns it counts as fully recovered, as it does before its first use.
@@ -51,6 +68,19 @@ pub fn Planner.add_option(edit self, name: Str, min_rest: Size = 0, full_rest: S
   @options[name] = Option { min_rest, full_rest: full_rest else (min_rest + default_recovery) }
 }
 
+// Returns an audience's next choice and the rotation that it begins. Planning changes nothing, so
+// report what you then do with `record` or `skip_turn`, and plan again for the turn after.
+pub fn Planner.plan(self, audience: Str) -> Plan {
+  picks = search.best_rotation(@candidates(audience), @lookahead)
+  rotation = picks.map(pick => if pick is some(index) {
+    Choice.use(@options.key_at(index))
+  } else {
+    Choice.none_ready
+  })
+
+  Plan { next: rotation[0], rotation }
+}
+
 // Reports that an audience was given an option, which takes one of its turns, and how well that
 // went. A higher reward is better. The option needn't be the planned one, or even be ready.
 pub fn Planner.record(edit self, audience: Str, option: Str, reward: F64) fails Problem {
@@ -64,7 +94,7 @@ pub fn Planner.record(edit self, audience: Str, option: Str, reward: F64) fails 
   checked = Reward.of(reward) else fail :bad_reward(reward)
   edit chosen = @options.get(option) else fail :unknown_option(option)
   edit history = @audiences.get_or_insert(audience, Audience())
-  chosen.responses.add(chosen.rest_on_curve(history.rest(option)), checked)
+  chosen.responses.add(curve.counted_rest(history.rest(option), chosen.full_rest), checked)
   history.use(option)
 }
 
@@ -94,8 +124,23 @@ pub fn Planner.curve(self, option: Str) -> Curve? fails Problem {
   found.responses.fit()
 }
 
-// The curve is flat from the full rest on, so longer rests and first uses all count as that one.
-fn Option.rest_on_curve(self, rest: Size?) -> Size { min(rest else @full_rest, @full_rest) }
+// Describes each option to the search, as it stands for one audience.
+fn Planner.candidates(self, audience: Str) -> List<Candidate> {
+  outlooks = @options.map((_, option) => Outlook(option.responses, option.full_rest))
+  range = outlook.range_of(outlooks)
+  List.filled_by(@options.size, index => {
+    rest = @rest(audience, @options.key_at(index))
+    Candidate {
+      min_rest: @options.value_at(index).min_rest,
+      rest,
+      first_scores: List.filled_by(
+        @lookahead,
+        turn => outlooks[index].score(rest.map(now => now + turn), range),
+      ),
+      repeat_scores: List.filled_by(@lookahead, gap => outlooks[index].score(gap, range)),
+    }
+  })
+}
 
 // The option's rest starts again, the audience's other options rest a turn longer, and no other
 // audience is touched.

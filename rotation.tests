@@ -61,3 +61,97 @@ test "a refused call changes nothing" {
   expect planner.curve("pie") fails :unknown_option("pie")
   expect planner == before
 }
+
+fn Plan.names(self) -> Text {
+  @rotation.map(choice => if choice is :use(name) { name } else { "-" }).join(" ")
+}
+
+expect Planner(2).plan("ann") == Plan { next: :none_ready, rotation: [:none_ready, :none_ready] }
+
+test "with nothing learned, the options take turns" {
+  expect planner_with([("a", 0), ("b", 0), ("c", 0)]).plan("ann").names() == "a b c a b"
+}
+
+test "the answer says when none is ready, until enough turns have been skipped" {
+  var planner = planner_with([("soup", 2)])
+  planner.record("ann", "soup", 1.0)
+  expect planner.plan("ann").names() == "- - soup - -"
+  expect planner.plan("bob").next == :use("soup")
+
+  planner.skip_turn("ann")
+  expect planner.plan("ann").next == :none_ready
+  planner.skip_turn("ann")
+  expect planner.plan("ann").next == :use("soup")
+}
+
+test "the favorite is saved even though it's the best right now" {
+  lookahead = each(1, 4)
+  var planner = Planner(lookahead)
+  planner.add_option("pizza", full_rest: 1)
+  planner.add_option("salad", full_rest: 1)
+  for (option, reward) in [("salad", 4.0), ("pizza", 20.0), ("pizza", 5.0)] {
+    planner.record("ann", option, reward)
+  }
+
+  expect planner.plan("ann").names()
+    == if lookahead == 1 { "pizza" } else { "salad pizza salad pizza" }
+}
+
+test "an option that's added later is tried next" {
+  var planner = planner_with([("soup", 0)])
+  for _ in 0..20 { planner.record("ann", "soup", 1.0) }
+  planner.add_option("stew")
+  expect planner.plan("ann").next == :use("stew")
+}
+
+type Dish = soup | stew | pie
+type Diner = ann | bob
+type MinRest = Int where 0 <= it <= 4
+type Event = follow_plan(Diner, i8) | overrule(Diner, Dish, i8) | skip(Diner)
+
+// The model is just each diner's list of turns, with "-" for an empty one.
+fn rest_in(history: [Text], dish: Dish) -> Int? {
+  history.reversed().find_where(name => name == dish.name)
+}
+
+test "plans and rests agree with each audience's own history" (
+  min_rests: [MinRest; 3],
+  events: List<Event>,
+) {
+  var planner = planner_with(Dish.all.map(dish => (dish.name, Int(min_rests[Int(dish)]))))
+  var histories = List.filled(2, List<Text>())
+  for event in events {
+    (diner, name, reward): (Diner, Text, i8) = match event {
+      :follow_plan(who, liking) =>
+        (who, if planner.plan(who.name).next is :use(next) { next } else { "-" }, liking)
+      :overrule(who, dish, liking) => (who, dish.name, liking)
+      :skip(who) => (who, "-", 0)
+    }
+
+    if name == "-" {
+      planner.skip_turn(diner.name)
+    } else {
+      planner.record(diner.name, name, F64(reward))
+    }
+
+    histories[Int(diner)].push(name)
+
+    for each_diner in Diner.all {
+      var history = copy histories[Int(each_diner)]
+      for dish in Dish.all {
+        expect planner.rest(each_diner.name, dish.name) == rest_in(history, dish)
+      }
+
+      for planned in planner.plan(each_diner.name).names().split(' ') {
+        ready = Dish.all.filter(dish => (rest_in(history, dish) else 99) >= min_rests[Int(dish)])
+        expect if planned == "-" {
+          ready.is_empty()
+        } else {
+          ready.any(dish => dish.name == planned)
+        }
+
+        history.push(planned)
+      }
+    }
+  }
+}
