@@ -1,14 +1,15 @@
 // Says what an option is worth to the planner after any rest.
 
-import ./curve { Responses }
+import ./curve { Responses, Step }
+import ./spread { Doubt }
 
 // The worst and the best score of the options that have had responses.
 pub data Range { worst: F64, best: F64 }
 
-pub type Outlook { curve: curve.Curve?, full_rest: Size }
+pub type Outlook { seen: [Step], curve: curve.Curve?, full_rest: Size, doubt: Doubt }
 
-pub fn Outlook.new(responses: Responses, full_rest: Size) -> Outlook {
-  Outlook { curve: responses.fit(), full_rest }
+pub fn Outlook.new(responses: Responses, full_rest: Size, doubt: Doubt) -> Outlook {
+  Outlook { seen: responses.by_rest, curve: responses.fit(), full_rest, doubt }
 }
 
 pub fn range_of(outlooks: [Outlook]) -> Range {
@@ -25,7 +26,21 @@ pub fn Outlook.score(self, rest: Size?, others: Range) -> F64 {
   @learned_score(counted) else @assumed_score(counted, others)
 }
 
-fn Outlook.learned_score(self, rest: Size) -> F64? { (try @curve).reward_at(rest) }
+// Returns the most that the reward could plausibly be: which nears the fitted reward as responses
+// come in. The true curve never falls, so responses after longer rests limit it too.
+fn Outlook.learned_score(self, rest: Size) -> F64? {
+  fitted = try @curve
+  var score = @doubt.upper_bound(fitted.reward_at(rest), 0)
+  var responses_up_to_step = 0
+  too_short = @seen[..@seen.partition_point(step => step.rest < rest)].sum(step => step.responses)
+  for step in fitted.steps {
+    responses_up_to_step += step.responses
+    if step.rest < rest { continue }
+    score = min(score, @doubt.upper_bound(step.reward, responses_up_to_step - too_short))
+  }
+
+  score
+}
 
 // An option with no responses is assumed to recover from the worst of the others to the best. So
 // it's tried soon, but not over and over while its first response is on its way.

@@ -10,6 +10,7 @@ import ./audience { Audience, is_one_turn_later }
 import ./curve { Responses }
 import ./outlook { Outlook }
 import ./search { Candidate }
+import ./spread { Doubt, Spread }
 
 pub type Reward = curve.Reward
 
@@ -17,6 +18,7 @@ pub type Curve = curve.Curve
 pub type Step = curve.Step
 
 pub type Lookahead = search.Lookahead
+pub type Exploration = F64 where 0.0 <= it <= 1e100
 
 // What to do in one turn. After `:none_ready`, call `skip_turn` to let the options rest.
 pub type Choice = use(Text) | none_ready
@@ -44,12 +46,15 @@ type Option { min_rest: Size, full_rest: Size, responses: Responses = Responses(
 pub type Planner {
   options: Map<Text, Option>,
   audiences: Map<Text, Audience>,
+  spread: Spread,
   lookahead: Lookahead,
+  exploration: Exploration,
 }
 
-// `lookahead` is how many turns each plan covers.
-pub fn Planner.new(lookahead: Lookahead = 5) -> Planner {
-  Planner { options: Map(), audiences: Map(), lookahead }
+// `lookahead` is how many turns each plan covers. `exploration` is how keen the planner is to try
+// options and rests that it knows little about. At 0 it takes the fitted curves at their word.
+pub fn Planner.new(lookahead: Lookahead = 5, exploration: Exploration = 0.5) -> Planner {
+  Planner { options: Map(), audiences: Map(), spread: Spread(), lookahead, exploration }
 }
 
 // Adds an option for all audiences. It's never chosen until `min_rest` turns have passed since its
@@ -96,6 +101,7 @@ pub fn Planner.record(edit self, audience: Str, option: Str, reward: F64) fails 
   edit history = @audiences.get_or_insert(audience, Audience())
   chosen.responses.add(curve.counted_rest(history.rest(option), chosen.full_rest), checked)
   history.use(option)
+  @spread.add(checked)
 }
 
 // Lets one of an audience's turns pass with nothing chosen, so that every option rests.
@@ -124,9 +130,12 @@ pub fn Planner.curve(self, option: Str) -> Curve? fails Problem {
   found.responses.fit()
 }
 
+fn Option.outlook(self, doubt: Doubt) -> Outlook { Outlook(@responses, @full_rest, doubt) }
+
 // Describes each option to the search, as it stands for one audience.
 fn Planner.candidates(self, audience: Str) -> List<Candidate> {
-  outlooks = @options.map((_, option) => Outlook(option.responses, option.full_rest))
+  doubt = @spread.doubt(@exploration)
+  outlooks = List.filled_by(@options.size, index => @options.value_at(index).outlook(doubt))
   range = outlook.range_of(outlooks)
   List.filled_by(@options.size, index => {
     rest = @rest(audience, @options.key_at(index))

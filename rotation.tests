@@ -86,7 +86,7 @@ test "the answer says when none is ready, until enough turns have been skipped" 
 
 test "the favorite is saved even though it's the best right now" {
   lookahead = each(1, 4)
-  var planner = Planner(lookahead)
+  var planner = Planner(lookahead, exploration: 0.0)
   planner.add_option("pizza", full_rest: 1)
   planner.add_option("salad", full_rest: 1)
   for (option, reward) in [("salad", 4.0), ("pizza", 20.0), ("pizza", 5.0)] {
