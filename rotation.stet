@@ -26,6 +26,9 @@ pub type Choice = use(Text) | none_ready
 // `rotation` has a choice for each turn of the lookahead, and begins with `next`.
 pub data Plan { next: Choice, rotation: List<Choice> }
 
+// What a late response is about: the option, and its rest when it was used (none for a first use).
+pub data Receipt { option: Text, rest: Size? }
+
 pub type Problem = unknown_option(Text) | duplicate_option(Text) | bad_reward(F64)
 
 Problem is Shown {
@@ -96,11 +99,43 @@ pub fn Planner.record(edit self, audience: Str, option: Str, reward: F64) fails 
     identical(self, old self)
   }
 
+  // The reward is checked first, so that a bad one doesn't leave the turn taken.
+  if Reward.of(reward) is none { fail :bad_reward(reward) }
+  @record_response(@record_choice(audience, option), reward)
+}
+
+// Reports a choice whose response isn't known yet. Keep the receipt for `record_response`.
+pub fn Planner.record_choice(edit self, audience: Str, option: Str) -> ignorable Receipt
+    fails Problem {
+  claim fails == not (old @options).has(option)
+  claim if succeeds {
+    took_turn(old self, self, audience, option)
+  } else {
+    identical(self, old self)
+  }
+
+  claim if succeeds {
+    result.option == option and result.rest == (old self).rest(audience, option)
+  }
+
+  claim identical(@options, old @options)
+
+  if not @options.has(option) { fail :unknown_option(option) }
+  receipt = Receipt { option, rest: @rest(audience, option) }
+  @audiences.get_or_insert(audience, Audience()).use(option)
+  receipt
+}
+
+// Reports the response to an earlier choice. It takes no turn, and may come late or out of order.
+// Each call counts as one response, so report each receipt once.
+pub fn Planner.record_response(edit self, receipt: Receipt, reward: F64) fails Problem {
+  claim fails == (not (old @options).has(receipt.option) or Reward.of(reward) is none)
+  claim if fails { identical(self, old self) }
+  claim identical(@audiences, old @audiences)
+
   checked = Reward.of(reward) else fail :bad_reward(reward)
-  edit chosen = @options.get(option) else fail :unknown_option(option)
-  edit history = @audiences.get_or_insert(audience, Audience())
-  chosen.responses.add(curve.counted_rest(history.rest(option), chosen.full_rest), checked)
-  history.use(option)
+  edit option = @options.get(receipt.option) else fail :unknown_option(receipt.option)
+  option.responses.add(curve.counted_rest(receipt.rest, option.full_rest), checked)
   @spread.add(checked)
 }
 

@@ -57,9 +57,27 @@ test "a refused call changes nothing" {
   bad = each(F64.infinity(), -F64.infinity(), 0.0 / 0.0, 1e101)
   expect planner.record("ann", "soup", bad) fails :bad_reward(_)
   expect planner.record("bob", "pie", 1.0) fails :unknown_option("pie")
+  expect planner.record_choice("bob", "pie") fails :unknown_option("pie")
+  expect planner.record_response(Receipt { option: "soup", rest: 0 }, bad) fails :bad_reward(_)
+  expect planner.record_response(Receipt { option: "pie", rest: 0 }, 1.0) fails :unknown_option(
+    "pie"
+  )
   expect planner.add_option("soup", 5) fails :duplicate_option("soup")
   expect planner.curve("pie") fails :unknown_option("pie")
   expect planner == before
+}
+
+test "a late response counts for the rest that its choice had, and takes no turn" {
+  var planner = planner_with([("soup", 0)])
+  first = planner.record_choice("ann", "soup")
+  second = planner.record_choice("ann", "soup")
+  planner.skip_turn("ann")
+  expect planner.curve("soup") is none
+
+  planner.record_response(second, 2.0)
+  planner.record_response(first, 7.0)
+  expect planner.first_rewards("soup", 2) == [2.0, 7.0]
+  expect planner.rest("ann", "soup") == 1
 }
 
 fn Plan.names(self) -> Text {
@@ -102,6 +120,18 @@ test "an option that's added later is tried next" {
   for _ in 0..20 { planner.record("ann", "soup", 1.0) }
   planner.add_option("stew")
   expect planner.plan("ann").next == :use("stew")
+}
+
+test "a new option isn't repeated while its first response is on its way" {
+  var planner = planner_with([("soup", 0), ("pie", 0)])
+  for _ in 0..20 {
+    planner.record("ann", "soup", 1.0)
+    planner.record("ann", "pie", 0.0)
+  }
+
+  planner.add_option("stew")
+  planner.record_choice("ann", "stew")
+  expect planner.plan("ann").next == :use("soup")
 }
 
 type Dish = soup | stew | pie
