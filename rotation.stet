@@ -76,6 +76,21 @@ pub fn Planner.add_option(edit self, name: Str, min_rest: Size = 0, full_rest: S
   @options[name] = Option { min_rest, full_rest: full_rest else (min_rest + default_recovery) }
 }
 
+// Removes an option and what was learned about it. Its rests are still counted, so if it's added
+// again, it isn't chosen too soon.
+pub fn Planner.remove_option(edit self, name: Str) fails Problem {
+  claim fails == not (old @options).has(name)
+  claim if succeeds { @min_rest(name) is none } else { identical(self, old self) }
+  claim every other: Text {
+    other == name or @min_rest(other) == (old self).min_rest(other)
+  }
+
+  claim identical(@audiences, old @audiences)
+
+  if not @options.has(name) { fail :unknown_option(name) }
+  @options.retain((other, _) => other != name)
+}
+
 // Returns an audience's next choice and the rotation that it begins. Planning changes nothing, so
 // report what you then do with `record` or `skip_turn`, and plan again for the turn after.
 pub fn Planner.plan(self, audience: Str) -> Plan {

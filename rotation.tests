@@ -62,6 +62,7 @@ test "a refused call changes nothing" {
   expect planner.record_response(Receipt { option: "pie", rest: 0 }, 1.0) fails :unknown_option(
     "pie"
   )
+  expect planner.remove_option("pie") fails :unknown_option("pie")
   expect planner.add_option("soup", 5) fails :duplicate_option("soup")
   expect planner.curve("pie") fails :unknown_option("pie")
   expect planner == before
@@ -132,6 +133,17 @@ test "a new option isn't repeated while its first response is on its way" {
   planner.add_option("stew")
   planner.record_choice("ann", "stew")
   expect planner.plan("ann").next == :use("soup")
+}
+
+test "a removed option isn't planned, and still has to rest if it comes back" {
+  var planner = planner_with([("soup", 0), ("stew", 0)])
+  planner.record("ann", "soup", 1.0)
+  planner.remove_option("soup")
+  expect planner.plan("ann").names() == "stew stew stew stew stew"
+
+  planner.remove_option("stew")
+  planner.add_option("soup", min_rest: 2)
+  expect planner.plan("ann").names() == "- - soup - -" and planner.curve("soup") is none
 }
 
 type Dish = soup | stew | pie
