@@ -1,8 +1,12 @@
 // Counts one audience's turns, and how long each option has rested for it.
 
+import json { Json }
+
 // `turns` is how many have passed, so it's also the number of the coming one.
 pub type Audience { turns: Size, last_used: Map<Text, Size> }
   claim every _, turn in @last_used { turn < @turns }
+
+pub Audience is Json
 
 pub fn Audience.new() -> Audience { Audience { turns: 0, last_used: Map() } }
 

@@ -1,5 +1,7 @@
 // Keeps one option's responses, and fits its recovery curve to them.
 
+import json { Json }
+
 // Far beyond any real reward, and small enough that a sum of squares can't overflow.
 pub type Reward = F64 where -1e100 <= it <= 1e100
 
@@ -8,7 +10,11 @@ pub type Reward = F64 where -1e100 <= it <= 1e100
 pub data Step { rest: Size, reward: Reward, responses: Size } where responses > 0
 
 // The mean response at each rest that has had one, from the shortest rest to the longest.
-pub type Responses { pub readonly by_rest: List<Step> }
+pub type Responses { pub readonly by_rest: List<Step>, count: Size }
+  claim every at in 1..@by_rest.size { @by_rest[at - 1].rest < @by_rest[at].rest }
+  claim @count == @by_rest.sum(step => step.responses)
+
+pub Responses is Json
 
 // Reward against rest, as a staircase.
 pub type Curve { pub readonly steps: List<Step> }
@@ -24,9 +30,10 @@ spec fn rises(steps: [Step]) -> Bool {
 // A curve is flat from its option's full rest on, so longer rests and first uses count as that one.
 pub fn counted_rest(rest: Size?, full_rest: Size) -> Size { min(rest else full_rest, full_rest) }
 
-pub fn Responses.new() -> Responses { Responses { by_rest: [] } }
+pub fn Responses.new() -> Responses { Responses { by_rest: [], count: 0 } }
 
 pub fn Responses.add(edit self, rest: Size, reward: Reward) {
+  @count += 1
   response = Step { rest, reward, responses: 1 }
   at = @by_rest.partition_point(step => step.rest < rest)
   if at < @by_rest.size and @by_rest[at].rest == rest {

@@ -6,6 +6,7 @@
 
 pub module
 
+import json { Json }
 import ./audience { Audience, is_one_turn_later }
 import ./curve { Responses }
 import ./outlook { Outlook }
@@ -29,6 +30,8 @@ pub data Plan { next: Choice, rotation: List<Choice> }
 // What a late response is about: the option, and its rest when it was used (none for a first use).
 pub data Receipt { option: Text, rest: Size? }
 
+pub Receipt is Json { is_saved = true }
+
 pub type Problem = unknown_option(Text) | duplicate_option(Text) | bad_reward(F64)
 
 Problem is Shown {
@@ -44,7 +47,7 @@ Problem is Shown {
 // How many turns past its minimum rest an option keeps recovering, unless the caller says.
 const default_recovery = 10
 
-type Option { min_rest: Size, full_rest: Size, responses: Responses = Responses() }
+data Option { min_rest: Size, full_rest: Size, responses: Responses = Responses() }
 
 pub type Planner {
   options: Map<Text, Option>,
@@ -53,6 +56,8 @@ pub type Planner {
   lookahead: Lookahead,
   exploration: Exploration,
 }
+
+pub Planner is Json { is_saved = true }
 
 // `lookahead` is how many turns each plan covers. `exploration` is how keen the planner is to try
 // options and rests that it knows little about. At 0 it takes the fitted curves at their word.

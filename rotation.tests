@@ -197,3 +197,30 @@ test "plans and rests agree with each audience's own history" (
     }
   }
 }
+
+test "a planner that's saved and read back is the same" (reports: List<(Diner, Dish, Reward)>) {
+  var planner = planner_with(Dish.all.map(dish => (dish.name, Int(dish))))
+  for (diner, dish, reward) in reports { planner.record(diner.name, dish.name, reward) }
+  restored = json.decode<Planner>(json.encode(planner))
+  expect restored == planner and restored.plan("ann") == planner.plan("ann")
+}
+
+test "a receipt can be saved until its response comes" {
+  receipt = Receipt { option: "soup", rest: if each(false, true) { 3 } else { none } }
+  expect json.decode<Receipt>(json.encode(receipt)) == receipt
+}
+
+test "a damaged save is refused" {
+  var planner = planner_with([("soup", 0)])
+  for reward in [5.0, 3.0] { planner.record("ann", "soup", reward) }
+  (good, bad) = each(
+    (`"turns":2`, `"turns":1`),
+    (`"rest":0`, `"rest":11`),
+    (`"responses":1`, `"responses":4`),
+    (`"reward":5`, `"reward":"NaN"`),
+    (`"squares":2`, `"squares":-2`),
+    (`"lookahead":5`, `"lookahead":50`),
+  )
+
+  expect json.try_decode<Planner>(json.encode(planner).replace(good, bad)) is none
+}

@@ -1,9 +1,12 @@
 // Measures how widely rewards vary, so that exploration suits them whatever their unit.
 
+import json { Json }
 import ./curve { Reward }
 
 // `squares` is the sum of the rewards' squared distances from their mean.
 pub type Spread { count: Size, mean: Reward, squares: F64 } where 0.0 <= squares <= 1e250
+
+pub Spread is Json
 
 pub fn Spread.new() -> Spread { Spread { count: 0, mean: 0.0, squares: 0.0 } }
 
