@@ -62,6 +62,10 @@ pub Planner is Json { is_saved = true }
 // `lookahead` is how many turns each plan covers. `exploration` is how keen the planner is to try
 // options and rests that it knows little about. At 0 it takes the fitted curves at their word.
 pub fn Planner.new(lookahead: Lookahead = 5, exploration: Exploration = 0.5) -> Planner {
+  claim every audience: Text {
+    every option: Text { result.rest(audience, option) is none }
+  }
+
   Planner { options: Map(), audiences: Map(), spread: Spread(), lookahead, exploration }
 }
 
@@ -99,6 +103,14 @@ pub fn Planner.remove_option(edit self, name: Str) fails Problem {
 // Returns an audience's next choice and the rotation that it begins. Planning changes nothing, so
 // report what you then do with `record` or `skip_turn`, and plan again for the turn after.
 pub fn Planner.plan(self, audience: Str) -> Plan {
+  claim result.rotation.size == @lookahead and result.next == result.rotation[0]
+  claim every turn, choice in result.rotation {
+    match choice {
+      :use(option) => @is_ready(audience, option, result.rotation, turn)
+      :none_ready => every option: Text { not @is_ready(audience, option, result.rotation, turn) }
+    }
+  }
+
   picks = search.best_rotation(@candidates(audience), @lookahead)
   rotation = picks.map(pick => if pick is some(index) {
     Choice.use(@options.key_at(index))
@@ -118,6 +130,8 @@ pub fn Planner.record(edit self, audience: Str, option: Str, reward: F64) fails 
   } else {
     identical(self, old self)
   }
+
+  claim keeps_min_rests(old self, self)
 
   // The reward is checked first, so that a bad one doesn't leave the turn taken.
   if Reward.of(reward) is none { fail :bad_reward(reward) }
@@ -151,7 +165,7 @@ pub fn Planner.record_choice(edit self, audience: Str, option: Str) -> ignorable
 pub fn Planner.record_response(edit self, receipt: Receipt, reward: F64) fails Problem {
   claim fails == (not (old @options).has(receipt.option) or Reward.of(reward) is none)
   claim if fails { identical(self, old self) }
-  claim identical(@audiences, old @audiences)
+  claim identical(@audiences, old @audiences) and keeps_min_rests(old self, self)
 
   checked = Reward.of(reward) else fail :bad_reward(reward)
   edit option = @options.get(receipt.option) else fail :unknown_option(receipt.option)
@@ -165,7 +179,7 @@ pub fn Planner.skip_turn(edit self, audience: Str) {
     is_one_turn_later((old self).rest(audience, option), @rest(audience, option))
   }
 
-  claim keeps_other_audiences(old self, self, audience)
+  claim keeps_other_audiences(old self, self, audience) and identical(@options, old @options)
 
   @audiences.get_or_insert(audience, Audience()).skip_turn()
 }
@@ -189,6 +203,12 @@ fn Option.outlook(self, doubt: Doubt) -> Outlook { Outlook(@responses, @full_res
 
 // Describes each option to the search, as it stands for one audience.
 fn Planner.candidates(self, audience: Str) -> List<Candidate> {
+  claim result.size == @options.size
+  claim every index, candidate in result {
+    candidate.min_rest == @options.value_at(index).min_rest
+      and candidate.rest == @rest(audience, @options.key_at(index))
+  }
+
   doubt = @spread.doubt(@exploration)
   outlooks = List.filled_by(@options.size, index => @options.value_at(index).outlook(doubt))
   range = outlook.range_of(outlooks)
@@ -204,6 +224,18 @@ fn Planner.candidates(self, audience: Str) -> List<Candidate> {
       repeat_scores: List.filled_by(@lookahead, gap => outlooks[index].score(gap, range)),
     }
   })
+}
+
+// Whether an option exists and will have had its minimum rest by a turn of a rotation, both since
+// the audience last had it and since each earlier turn that uses it.
+spec fn Planner.is_ready(self, audience: Str, option: Str, rotation: [Choice], turn: Int) -> Bool {
+  min_rest = @min_rest(option) else return false
+  (if @rest(audience, option) is some(rest) { rest + turn >= min_rest } else { true })
+    and every earlier, choice in rotation {
+      if earlier < turn and choice is :use(used) and used == option {
+        turn - earlier - 1 >= min_rest
+      }
+    }
 }
 
 // The option's rest starts again, the audience's other options rest a turn longer, and no other
@@ -223,4 +255,8 @@ spec fn keeps_other_audiences(before: Planner, after: Planner, audience: Str) ->
       other == audience or after.rest(other, option) == before.rest(other, option)
     }
   }
+}
+
+spec fn keeps_min_rests(before: Planner, after: Planner) -> Bool {
+  every option: Text { after.min_rest(option) == before.min_rest(option) }
 }

@@ -25,6 +25,9 @@ pub type Pick = Size?
 
 // `rankings` has all the candidates for each turn, with the best first use first.
 type Search { candidates: [Candidate], rankings: List<List<Size>> }
+  claim every ranked in @rankings {
+    every index in 0..@candidates.size { ranked.has(index) }
+  }
 
 // A way to use one turn.
 type Move { index: Size, score: F64, rest: Size? }
@@ -35,11 +38,15 @@ type Outcome { picks: List<Pick>, empty_turns: Size, score: F64 }
 // Returns the rotation with the fewest empty turns, and of those the one with the highest score.
 // Ties go to the higher score now, then the longer rest, and then the earlier candidate.
 pub fn best_rotation(candidates: [Candidate], lookahead: Lookahead) -> List<Pick> {
+  claim result.size == lookahead and respects_rests(candidates, result)
+
   rankings = List.filled_by(lookahead, turn => ranking(candidates, turn))
   Search { candidates, rankings }.best_after([]).picks
 }
 
 fn ranking(candidates: [Candidate], turn: Size) -> List<Size> {
+  claim every index in 0..candidates.size { result.has(index) }
+
   var indexes = List.filled_by(candidates.size, index => Size(index))
   indexes.sort_by(index => preference(candidates[index].first_scores[turn], candidates[index].rest))
   indexes
@@ -51,37 +58,54 @@ fn preference(score: F64, rest: Size?) -> (F64, Bool, Int) {
 }
 
 // Returns the best rotation that starts with these picks.
+// allow(deep-input): it goes one level deeper for each turn of the lookahead.
 fn Search.best_after(self, picks: [Pick]) -> Outcome {
+  proved require picks.size <= @rankings.size and respects_rests(@candidates, picks)
+  decreases @rankings.size - picks.size
+
+  claim terminates
+  claim result.picks.size == @rankings.size and respects_rests(@candidates, result.picks)
+
   if picks.size == @rankings.size { return Outcome { picks, empty_turns: 0, score: 0.0 } }
 
-  var best: Outcome? = none
-  for move in @moves_after(picks) {
-    later = @best_after(picks + [some(move.index)])
-    outcome = Outcome { ..later, score: move.score + discount * later.score }
-    if best is none or (best is some(rival) and outcome.beats(rival)) { best = outcome }
-  }
-
-  best else {
+  moves = @moves_after(picks)
+  if moves.is_empty() {
     later = @best_after(picks + [none])
-    Outcome { ..later, empty_turns: later.empty_turns + 1, score: discount * later.score }
+    return Outcome { ..later, empty_turns: later.empty_turns + 1, score: discount * later.score }
   }
-}
 
-fn Outcome.beats(self, rival: Outcome) -> Bool {
-  if @empty_turns == rival.empty_turns {
-    @score > rival.score
-  } else {
-    @empty_turns < rival.empty_turns
+  var outcomes = List<Outcome>()
+  for move in moves {
+    later = @best_after(picks + [some(move.index)])
+    outcomes.push(Outcome { ..later, score: move.score + discount * later.score })
   }
+
+  outcomes.min_by(outcome => (outcome.empty_turns, -outcome.score)) else panic("there are moves")
 }
 
 // Returns the moves that are worth trying next, best first. With n turns left those are the n best:
 // the later turns leave one of them free, and putting it in place of a worse move scores no less
 // now and only gives that move's option more rest.
 fn Search.moves_after(self, picks: [Pick]) -> List<Move> {
+  proved require picks.size < @rankings.size
+
+  claim every move in result {
+    move.index < @candidates.size and is_ready(@candidates, picks, picks.size, move.index)
+  }
+
+  claim if result.is_empty() {
+    every index in 0..@candidates.size { not is_ready(@candidates, picks, picks.size, index) }
+  }
+
   turns_left = @rankings.size - picks.size
   var moves = List<Move>(), first_uses = 0
-  for index in @rankings[picks.size] {
+  for at, index in @rankings[picks.size] {
+    invariant if moves.is_empty() {
+      every tried in @rankings[picks.size][..at] {
+        not is_ready(@candidates, picks, picks.size, tried)
+      }
+    }
+
     move = @move_after(picks, index) else continue
     moves.push(move)
 
@@ -97,6 +121,9 @@ fn Search.moves_after(self, picks: [Pick]) -> List<Move> {
 
 // Returns the move that uses a candidate next, or none if it hasn't had its minimum rest.
 fn Search.move_after(self, picks: [Pick], index: Size) -> Move? {
+  claim (result is not none) == is_ready(@candidates, picks, picks.size, index)
+  claim if result is some(found) { found.index == index and index < @candidates.size }
+
   candidate = @candidates[index]
   turn = picks.size
   move = if picks.find_last_where(pick => pick == index) is some(last) {
@@ -110,4 +137,30 @@ fn Search.move_after(self, picks: [Pick], index: Size) -> Move? {
   }
 
   if move.rest is some(rest) and rest < candidate.min_rest { none } else { move }
+}
+
+// Whether a candidate has had its minimum rest by a turn, since every use of it before that turn.
+pub spec fn is_ready(candidates: [Candidate], picks: [Pick], turn: Int, index: Int) -> Bool {
+  0 <= index < candidates.size
+    and 0 <= turn <= picks.size
+    and (if candidates[index].rest is some(rest) {
+      rest + turn >= candidates[index].min_rest
+    } else {
+      true
+    })
+    and every earlier in 0..turn {
+      if picks[earlier] is some(used) and used == index {
+        turn - earlier - 1 >= candidates[index].min_rest
+      }
+    }
+}
+
+pub spec fn respects_rests(candidates: [Candidate], picks: [Pick]) -> Bool {
+  every turn in 0..picks.size {
+    if picks[turn] is some(picked) {
+      is_ready(candidates, picks, turn, picked)
+    } else {
+      every index in 0..candidates.size { not is_ready(candidates, picks, turn, index) }
+    }
+  }
 }
