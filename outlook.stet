@@ -19,6 +19,13 @@ pub fn range_of(outlooks: [Outlook]) -> Range {
   }
 }
 
+// Returns what it's worth to wait some turns and then use an option, given its rest now.
+pub fn Outlook.first_score(self, rest: Size?, wait: Size, others: Range) -> F64 {
+  // A newcomer goes first. With an ordinary score, every plan could put it off by one more turn.
+  if @curve is none and rest is none and wait == 0 { return F64.infinity() }
+  @score(rest.map(now => now + wait), others)
+}
+
 // Returns what a use is worth after a rest, which is none for a first use. More rest never scores
 // less, which the search relies on.
 pub fn Outlook.score(self, rest: Size?, others: Range) -> F64 {
@@ -26,7 +33,7 @@ pub fn Outlook.score(self, rest: Size?, others: Range) -> F64 {
   @learned_score(counted) else @assumed_score(counted, others)
 }
 
-// Returns the most that the reward could plausibly be: which nears the fitted reward as responses
+// Returns the most that the reward could plausibly be, which nears the fitted reward as responses
 // come in. The true curve never falls, so responses after longer rests limit it too.
 fn Outlook.learned_score(self, rest: Size) -> F64? {
   fitted = try @curve
@@ -43,7 +50,7 @@ fn Outlook.learned_score(self, rest: Size) -> F64? {
 }
 
 // An option with no responses is assumed to recover from the worst of the others to the best. So
-// it's tried soon, but not over and over while its first response is on its way.
+// it isn't repeated while its first response is on its way, or dropped if that never comes.
 fn Outlook.assumed_score(self, rest: Size, others: Range) -> F64 {
   recovered = if rest == @full_rest { 1.0 } else { (F64(rest) / F64(@full_rest)).sqrt() }
   others.best - (others.best - others.worst) * (1.0 - recovered)

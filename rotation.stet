@@ -82,7 +82,10 @@ pub fn Planner.add_option(edit self, name: Str, min_rest: Size = 0, full_rest: S
   claim identical(@audiences, old @audiences)
 
   if @options.has(name) { fail :duplicate_option(name) }
-  @options[name] = Option { min_rest, full_rest: full_rest else (min_rest + default_recovery) }
+
+  // No rest can be longer than a Size holds, so a minimum that's near that is already a full rest.
+  default_full_rest = Size.of(min_rest + default_recovery) else min_rest
+  @options[name] = Option { min_rest, full_rest: full_rest else default_full_rest }
 }
 
 // Removes an option and what was learned about it. Its rests are still counted, so if it's added
@@ -219,7 +222,7 @@ fn Planner.candidates(self, audience: Str) -> List<Candidate> {
       rest,
       first_scores: List.filled_by(
         @lookahead,
-        turn => outlooks[index].score(rest.map(now => now + turn), range),
+        turn => outlooks[index].first_score(rest, turn, range),
       ),
       repeat_scores: List.filled_by(@lookahead, gap => outlooks[index].score(gap, range)),
     }

@@ -224,3 +224,21 @@ test "a damaged save is refused" {
 
   expect json.try_decode<Planner>(json.encode(planner).replace(good, bad)) is none
 }
+
+test "the longest minimum rest means once only" {
+  var planner = planner_with([("welcome", 1 << 56)])
+  expect planner.plan("ann").names() == "welcome - - - -"
+  planner.record("ann", "welcome", 1.0)
+  expect planner.plan("ann").names() == "- - - - -"
+}
+
+test "a long playlist is planned at the longest lookahead" {
+  var planner = Planner(lookahead: 8)
+  for song in 0..2000 {
+    planner.add_option("{song}", min_rest: 100)
+    planner.record("ann", "{song}", F64(song))
+  }
+
+  expect planner.plan("bob").names() == "1999 1998 1997 1996 1995 1994 1993 1992"
+  expect planner.plan("ann").names() == "1899 1900 1901 1902 1903 1904 1905 1906"
+}

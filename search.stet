@@ -4,8 +4,7 @@
 pub type Lookahead = Int where 1 <= it <= 8
 
 // Each turn counts for this much of the one before. With equal weights, a favorite would always
-// look best in the plan's last turn, where using it costs nothing, and be put off again at every
-// turn.
+// look best in the plan's last turn, where tiring it costs nothing, and keep being put off.
 const discount = 0.9
 
 // An option as the search sees it. Both lists have an item for each turn of the lookahead, and more
@@ -58,7 +57,6 @@ fn preference(score: F64, rest: Size?) -> (F64, Bool, Int) {
 }
 
 // Returns the best rotation that starts with these picks.
-// allow(deep-input): it goes one level deeper for each turn of the lookahead.
 fn Search.best_after(self, picks: [Pick]) -> Outcome {
   proved require picks.size <= @rankings.size and respects_rests(@candidates, picks)
   decreases @rankings.size - picks.size
@@ -70,6 +68,7 @@ fn Search.best_after(self, picks: [Pick]) -> Outcome {
 
   moves = @moves_after(picks)
   if moves.is_empty() {
+    // allow(deep-input): it goes one level deeper for each turn of the lookahead.
     later = @best_after(picks + [none])
     return Outcome { ..later, empty_turns: later.empty_turns + 1, score: discount * later.score }
   }

@@ -1,6 +1,6 @@
 // Runs the planner against audiences whose true curves are known.
 import random
-import rotation { Planner }
+import rotation { Choice, Planner }
 
 // The true rewards of options "0", "1" and so on, at rests of 0 to 2. The favorite is the best at
 // every turn, but always using it earns 0.5 a turn, and "0 1 2" earns 0.6.
@@ -84,3 +84,32 @@ test "a first miss doesn't shut out the option that's clicked most" {
 
   expect late_uses_of_best > 90
 }
+
+// Settles into a rotation of random options, adds one more, and returns the next choice.
+fn choice_after_newcomer(seed: u32) -> Choice {
+  var rng = random.new(seed), planner = Planner(lookahead: rng.between(1, 5))
+  tops = List.filled_by(rng.between(1, 5), _ => rng.float())
+  for option in 0..tops.size {
+    planner.add_option("{option}", rng.below(3), full_rest: rng.below(6))
+  }
+
+  for _ in 0..30 {
+    match planner.plan("ann").next {
+      :use(name) => {
+        top = tops[name.to_int() else panic("options are numbered")]
+        planner.record("ann", name, top * F64(1 + min(planner.rest("ann", name) else 5, 5)))
+      }
+      :none_ready => planner.skip_turn("ann")
+    }
+  }
+
+  planner.add_option("new")
+  planner.plan("ann").next
+}
+
+test "a settled rotation doesn't put off a newcomer" (seed: u32) {
+  expect choice_after_newcomer(seed) == :use("new")
+}
+
+// Here every plan once had the newcomer in its second turn.
+expect choice_after_newcomer(3728270653) == :use("new")
