@@ -12,3 +12,14 @@
 4. One audience's choices never change another audience's rest counts.
 5. A report that's refused changes nothing.
 6. A favorite is saved for later when that earns more over the turns that are planned.
+
+## Other rules that a user would notice
+- A turn is never left empty while an option is ready, even if its reward is negative. The rotation with the fewest empty turns wins, and reward decides among those.
+- An option with no responses goes first for an audience that has never had it, unless saving it avoids an empty turn. After that, until a response comes, it's assumed to recover from the worst of the other options' scores to the best.
+- Ties go to the option that scores more now, then the one that has rested longest, and then the one that was added first.
+- A first use counts as a use at the full rest.
+- A rest that has had no responses gets the fitted reward of the next longer one that has, or else of the longest. So a curve is flat until its option has been used at different rests.
+- A `full_rest` that's no more than `min_rest` means that the option is fully recovered whenever it's ready.
+- Old responses count as much as new ones.
+- An audience exists from its first report or skipped turn, and is kept for good. Names are compared exactly.
+- A removed option's rests go on being counted, in case it's added again. A late response to it is refused unless it has been.
