@@ -75,6 +75,12 @@ pub fn Planner.add_option(edit self, name: Str, min_rest: Size = 0, full_rest: S
     fails Problem {
   claim fails == (old @options).has(name)
   claim if succeeds { @min_rest(name) == min_rest } else { identical(self, old self) }
+  claim if succeeds {
+    @options[name].responses.by_rest.is_empty()
+      and @options[name].full_rest
+        == (full_rest else if min_rest + 10 <= (1 << 56) { min_rest + 10 } else { min_rest })
+  }
+
   claim every other: Text {
     other == name or @min_rest(other) == (old self).min_rest(other)
   }

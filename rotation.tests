@@ -41,6 +41,23 @@ test "a first use and any rest past the full one count as the full rest" {
   expect planner.curve("soup")?.steps == [Step { rest: 2, reward: 3.0, responses: 2 }]
 }
 
+test "the full rest is ten turns past the minimum unless it's given" {
+  (min_rest, full_rest) = each((0, 10), (4, 14), (1 << 56, 1 << 56))
+  var planner = planner_with([("soup", min_rest)])
+  planner.record("ann", "soup", 2.0)
+  expect planner.curve("soup")?.steps == [Step { rest: full_rest, reward: 2.0, responses: 1 }]
+}
+
+test "an option whose full rest is within its minimum is fully recovered whenever it's ready" {
+  full_rest = each(0..=2)
+  var planner = Planner()
+  planner.add_option("soup", min_rest: 2, full_rest: full_rest)
+  planner.record("ann", "soup", 4.0)
+  for _ in 0..2 { planner.skip_turn("ann") }
+  planner.record("ann", "soup", 2.0)
+  expect planner.curve("soup")?.steps == [Step { rest: full_rest, reward: 3.0, responses: 2 }]
+}
+
 test "a choice that came too early is still recorded" {
   var planner = planner_with([("soup", 3)])
   planner.record("ann", "soup", 1.0)
