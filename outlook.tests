@@ -28,6 +28,27 @@ test "an untried option rises from the worst of the others to the best" {
   expect outlook.score(none, others) == 6.0
 }
 
+test "an untried option that needs no rest is always worth the best of the others" {
+  responses = Responses()
+  outlook = Outlook(responses, full_rest: 0, doubt: with_margin(8.0))
+  expect outlook.score(each(0..3), Range { worst: 2.0, best: 6.0 }) == 6.0
+}
+
+expect range_of([]) == no_others
+
+test "the range runs from the worst score with no rest to the best with a full one" {
+  var all = [
+    responses_of([(0, 3.0), (2, 9.0)]),
+    responses_of([(0, 1.0), (2, 5.0)]),
+    responses_of([(0, 2.0), (2, 7.0)]),
+    Responses(),
+  ]
+
+  all.swap(each(0..4), each(0..4))
+  outlooks = all.map(responses => Outlook(responses, full_rest: 2, doubt: with_margin(0.0)))
+  expect range_of(outlooks) == Range { worst: 1.0, best: 9.0 }
+}
+
 type ShortRest = Int where 0 <= it <= 6
 
 test "more rest never scores less, and with no doubt the score is the fitted curve" (

@@ -152,6 +152,23 @@ test "a new option isn't repeated while its first response is on its way" {
   expect planner.plan("ann").next == :use("soup")
 }
 
+test "an option that awaits its first response recovers from the worst score to the best" {
+  var planner = Planner(lookahead: 1, exploration: 0.0)
+  for (option, reward) in [("soup", 6.0), ("liver", 0.0), ("pie", 10.0)] {
+    planner.add_option(option, min_rest: if option == "pie" { 99 } else { 0 })
+    planner.record("ann", option, reward)
+  }
+
+  planner.add_option("stew", full_rest: 4)
+  planner.record_choice("ann", "stew")
+
+  // The stew is worth 0, 5 and then about 7. The pie isn't ready, so it only has to beat the soup.
+  for expected in ["soup", "soup", "stew"] {
+    expect planner.plan("ann").names() == expected
+    planner.skip_turn("ann")
+  }
+}
+
 test "a removed option isn't planned, and still has to rest if it comes back" {
   var planner = planner_with([("soup", 0), ("stew", 0)])
   planner.record("ann", "soup", 1.0)
