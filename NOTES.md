@@ -15,7 +15,7 @@
 
 ## Other rules that a user would notice
 - A turn is never left empty while an option is ready, even if its reward is negative. The rotation with the fewest empty turns wins, and reward decides among those.
-- An option with no responses goes first for an audience that has never had it, unless saving it avoids an empty turn. After that, until a response comes, it's assumed to recover from the worst of the other options' scores to the best.
+- An option with no responses goes first for an audience that has never had it, unless saving it avoids an empty turn. Of several such newcomers, the one whose rotation earns most goes first. After that, until a response comes, it's assumed to recover from the worst of the other options' scores to the best.
 - Ties go to the option that scores more now, then the one that has rested longest, and then the one that was added first.
 - A first use counts as a use at the full rest.
 - A rest that has had no responses gets the fitted reward of the next longer one that has, or else of the longest. So a curve is flat until its option has been used at different rests.

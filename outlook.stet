@@ -19,12 +19,7 @@ pub fn range_of(outlooks: [Outlook]) -> Range {
   }
 }
 
-// Returns what it's worth to wait some turns and then use an option, given its rest now.
-pub fn Outlook.first_score(self, rest: Size?, wait: Size, others: Range) -> F64 {
-  // A newcomer goes first. With an ordinary score, every plan could put it off by one more turn.
-  if @curve is none and rest is none and wait == 0 { return F64.infinity() }
-  @score(rest.map(now => now + wait), others)
-}
+pub fn Outlook.has_responses(self) -> Bool { @curve is not none }
 
 // Returns what a use is worth after a rest, which is none for a first use. More rest never scores
 // less, which the search relies on.

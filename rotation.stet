@@ -226,9 +226,10 @@ fn Planner.candidates(self, audience: Str) -> List<Candidate> {
     Candidate {
       min_rest: @options.value_at(index).min_rest,
       rest,
+      is_newcomer: rest is none and not outlooks[index].has_responses(),
       first_scores: List.filled_by(
         @lookahead,
-        turn => outlooks[index].first_score(rest, turn, range),
+        turn => outlooks[index].score(rest.map(now => now + turn), range),
       ),
       repeat_scores: List.filled_by(@lookahead, gap => outlooks[index].score(gap, range)),
     }

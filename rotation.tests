@@ -140,6 +140,32 @@ test "an option that's added later is tried next" {
   expect planner.plan("ann").next == :use("stew")
 }
 
+test "two newcomers go in the order that earns more, whichever was added first" {
+  var planner = Planner(lookahead: 3, exploration: 0.0)
+  planner.add_option("liver")
+  planner.add_option("pie", min_rest: 99)
+  planner.record("ann", "liver", 0.0)
+  planner.record("ann", "pie", 10.0)
+
+  // The soup can come round again in the third turn, but only if it goes first.
+  var newcomers = [("stew", 5), ("soup", 1)]
+  if each(false, true) { newcomers.reverse() }
+  for (name, rest) in newcomers { planner.add_option(name, min_rest: rest, full_rest: rest) }
+  expect planner.plan("ann").names() == "soup stew soup"
+}
+
+test "a newcomer waits only to avoid an empty turn" {
+  var planner = planner_with([("soup", each(0, 1))])
+  planner.record("bob", "soup", 1.0)
+  planner.add_option("stew", min_rest: 9)
+  expect planner.plan("ann").names()
+    == if planner.min_rest("soup") == 0 {
+      "stew soup soup soup soup"
+    } else {
+      "soup stew soup - soup"
+    }
+}
+
 test "a new option isn't repeated while its first response is on its way" {
   var planner = planner_with([("soup", 0), ("pie", 0)])
   for _ in 0..20 {

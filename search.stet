@@ -13,6 +13,9 @@ pub data Candidate {
   min_rest: Size,
   // Its rest when the rotation starts, or none if it has never been used.
   rest: Size?,
+  // A newcomer goes first, whatever its score. Otherwise every plan could put it off by one more
+  // turn.
+  is_newcomer: Bool,
   // What its first use in the rotation is worth, by turn.
   first_scores: List<F64>,
   // What a further use is worth, by the rest since the one before.
@@ -28,14 +31,15 @@ type Search { candidates: [Candidate], rankings: List<List<Size>> }
     every index in 0..@candidates.size { ranked.has(index) }
   }
 
-// A way to use one turn.
-type Move { index: Size, score: F64, rest: Size? }
+// A way to use one turn. A debut is the use of a newcomer in a rotation's first turn.
+type Move { index: Size, is_debut: Bool = false, score: F64, rest: Size? }
 
 // A whole rotation, and what its turns from some point on add up to.
-type Outcome { picks: List<Pick>, empty_turns: Size, score: F64 }
+type Outcome { picks: List<Pick>, empty_turns: Size, has_debut: Bool = false, score: F64 }
 
-// Returns the rotation with the fewest empty turns, and of those the one with the highest score.
-// Ties go to the higher score now, then the longer rest, and then the earlier candidate.
+// Returns the rotation with the fewest empty turns. Of those it prefers one that starts with a
+// newcomer, and then the one with the highest score. Ties go to the higher score now, then the
+// longer rest, and then the earlier candidate.
 pub fn best_rotation(candidates: [Candidate], lookahead: Lookahead) -> List<Pick> {
   claim result.size == lookahead and respects_rests(candidates, result)
 
@@ -47,13 +51,24 @@ fn ranking(candidates: [Candidate], turn: Size) -> List<Size> {
   claim every index in 0..candidates.size { result.has(index) }
 
   var indexes = List.filled_by(candidates.size, index => Size(index))
-  indexes.sort_by(index => preference(candidates[index].first_scores[turn], candidates[index].rest))
+  indexes.sort_by(index => first_use(candidates, index, turn).preference())
   indexes
 }
 
+// Returns the move that uses a candidate for the first time in the rotation.
+fn first_use(candidates: [Candidate], index: Size, turn: Size) -> Move {
+  candidate = candidates[index]
+  Move {
+    index,
+    is_debut: candidate.is_newcomer and turn == 0,
+    score: candidate.first_scores[turn],
+    rest: candidate.rest.map(rest => rest + turn),
+  }
+}
+
 // Returns a key that sorts the better move first.
-fn preference(score: F64, rest: Size?) -> (F64, Bool, Int) {
-  (-score, rest is not none, -(rest else 0))
+fn Move.preference(self) -> (Bool, F64, Bool, Int) {
+  (not @is_debut, -@score, @rest is not none, -(@rest else 0))
 }
 
 // Returns the best rotation that starts with these picks.
@@ -76,10 +91,15 @@ fn Search.best_after(self, picks: [Pick]) -> Outcome {
   var outcomes = List<Outcome>()
   for move in moves {
     later = @best_after(picks + [some(move.index)])
-    outcomes.push(Outcome { ..later, score: move.score + discount * later.score })
+    outcomes.push(Outcome {
+      ..later,
+      has_debut: move.is_debut,
+      score: move.score + discount * later.score,
+    })
   }
 
-  outcomes.min_by(outcome => (outcome.empty_turns, -outcome.score)) else panic("there are moves")
+  outcomes.min_by(outcome => (outcome.empty_turns, not outcome.has_debut, -outcome.score))
+    else panic("there are moves")
 }
 
 // Returns the moves that are worth trying next, best first. With n turns left those are the n best:
@@ -113,7 +133,7 @@ fn Search.moves_after(self, picks: [Pick]) -> List<Move> {
     if first_uses == turns_left { break }
   }
 
-  moves.sort_by(move => preference(move.score, move.rest))
+  moves.sort_by(move => move.preference())
   moves.truncate(turns_left)
   moves
 }
@@ -128,11 +148,7 @@ fn Search.move_after(self, picks: [Pick], index: Size) -> Move? {
   move = if picks.find_last_where(pick => pick == index) is some(last) {
     Move { index, score: candidate.repeat_scores[turn - last - 1], rest: turn - last - 1 }
   } else {
-    Move {
-      index,
-      score: candidate.first_scores[turn],
-      rest: candidate.rest.map(rest => rest + turn),
-    }
+    first_use(@candidates, index, turn)
   }
 
   if move.rest is some(rest) and rest < candidate.min_rest { none } else { move }

@@ -1,7 +1,7 @@
 import random
 
 // An option whose score by rest is `scores`, and stays at the last of them after that.
-data Sample { min_rest: Size = 0, rest: Size? = none, scores: List<F64> }
+data Sample { min_rest: Size = 0, rest: Size? = none, is_newcomer: Bool = false, scores: List<F64> }
 
 fn Sample.score(self, rest: Size?) -> F64 { @scores[min(rest else 99, @scores.size - 1)] }
 
@@ -9,6 +9,7 @@ fn best_of(samples: [Sample], lookahead: Lookahead) -> List<Pick> {
   candidates = samples.map(sample => Candidate {
     min_rest: sample.min_rest,
     rest: sample.rest,
+    is_newcomer: sample.is_newcomer,
     first_scores: List.filled_by(
       lookahead,
       turn => sample.score(sample.rest.map(rest => rest + turn)),
@@ -35,6 +36,11 @@ test "a turn is empty while nothing has had its minimum rest" {
 test "a turn isn't left empty to avoid a negative score" {
   samples = [Sample { min_rest: 2, scores: [-1.0] }, Sample { min_rest: 1, scores: [-9.0] }]
   expect best_of(samples, 3) == [some(1), some(0), some(1)]
+}
+
+test "a newcomer goes first, however many others score more" {
+  samples = List.filled(3, Sample { scores: [5.0] }) + [Sample { is_newcomer: true, scores: [1.0] }]
+  expect best_of(samples, 2) == [some(3), some(0)]
 }
 
 test "equal options take turns, starting with the longest rested" {

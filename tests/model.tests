@@ -1,0 +1,176 @@
+// Compares the planner with a slow model that keeps every report and tries every rotation.
+import random
+import rotation { Curve, Planner }
+
+data Response { rest: Int, reward: F64 }
+data Option { name: Text, min_rest: Int, full_rest: Int, responses: List<Response> = [] }
+
+// An audience's turns, oldest first. Each is an option's name, or `empty`.
+type History = List<Text>
+
+const empty = "-"
+
+data Model {
+  lookahead: Int,
+  exploration: F64,
+  options: List<Option> = [],
+  histories: Map<Text, History> = Map.of_pairs([("ann", []), ("bob", [])]),
+  // Every reward, including those of options that have been removed.
+  rewards: List<F64> = [],
+}
+
+fn Option.rest(self, history: [Text]) -> Int? {
+  history.find_last_where(name => name == @name).map(last => history[last + 1..].size)
+}
+
+fn Option.counted_rest(self, history: [Text]) -> Int {
+  if @rest(history) is some(rest) and rest < @full_rest { rest } else { @full_rest }
+}
+
+// An estimate from some number of responses, with its bonus for exploration.
+fn Model.with_bonus(self, estimate: F64, responses: Int) -> F64 {
+  count = F64(@rewards.size)
+  mean = @rewards.sum() / count
+  variance = @rewards.sum(reward => (reward - mean).powi(2)) / count
+  evidence = F64(responses + 1)
+  weight = @exploration * count.ln()
+  blended = (estimate * evidence + mean * weight) / (evidence + weight)
+  max(estimate, blended) + @exploration * (variance * count.ln() / evidence).sqrt()
+}
+
+// Each step at this rest or a longer one caps the score, by the responses from this rest up to it.
+fn Model.learned_score(self, option: Option, curve: Curve, rest: Int) -> F64 {
+  caps = curve.steps.filter(step => step.rest >= rest).map(step => {
+    @with_bonus(step.reward, option.responses.count(seen => rest <= seen.rest <= step.rest))
+  })
+
+  caps.min() else @with_bonus(curve.reward_at(rest), 0)
+}
+
+// Returns each option's scores, by rest up to its full one, from the curves that the planner
+// fitted.
+fn Model.scores(self, planner: Planner) -> List<List<F64>> {
+  learned = @options.map(option => planner.curve(option.name).map(curve => {
+    List.filled_by(option.full_rest + 1, rest => @learned_score(option, curve, rest))
+  }))
+
+  all = learned.flat_map(scores => scores else [])
+  (worst, best) = (all.min() else 0.0, all.max() else 0.0)
+  List.filled_by(@options.size, index => {
+    full_rest = @options[index].full_rest
+    tired = List.filled_by(
+      full_rest,
+      rest => worst + (best - worst) * (F64(rest) / F64(full_rest)).sqrt(),
+    )
+    learned[index] else (tired + [best])
+  })
+}
+
+data Rotation { names: List<Text> = [], starts_with_newcomer: Bool = false, total: F64 = 0.0 }
+
+fn Rotation.empty_turns(self) -> Int { @names.count(name => name == empty) }
+
+// Lists every rotation that keeps to the minimum rests, and leaves no turn empty that needn't be.
+fn Model.rotations(self, scores: [List<F64>], history: [Text], turns: Int) -> List<Rotation> {
+  if turns == 0 { return [Rotation {}] }
+  var firsts = List<Rotation>()
+  for index, option in @options {
+    if option.rest(history) is some(rest) and rest < option.min_rest { continue }
+    firsts.push(Rotation {
+      names: [option.name],
+      starts_with_newcomer: option.responses.is_empty() and not history.has(option.name),
+      total: scores[index][option.counted_rest(history)],
+    })
+  }
+
+  if firsts.is_empty() { firsts.push(Rotation { names: [empty] }) }
+  firsts.flat_map(first => @rotations(scores, history + first.names, turns - 1).map(later => {
+    Rotation { ..first, names: first.names + later.names, total: first.total + 0.9 * later.total }
+  }))
+}
+
+fn Model.expect_best_plan(self, planner: Planner, audience: Str) {
+  names: List<Text> =
+    planner.plan(audience).rotation.map(choice => if choice is :use(name) { name } else { empty })
+  allowed = @rotations(@scores(planner), @histories[audience], @lookahead)
+  planned = allowed.first_where(other => other.names == names) else panic("the plan isn't allowed")
+  best = allowed.min_by(
+    other => (other.empty_turns(), not other.starts_with_newcomer, -other.total)
+  ) else panic("there's always a rotation")
+
+  expect planned.empty_turns() == best.empty_turns()
+  expect planned.starts_with_newcomer == best.starts_with_newcomer
+  expect (planned.total - best.total).abs() < 1e-9
+}
+
+// Each step of a curve has to be the mean of just the responses at the rests that it stands for.
+fn Model.expect_same_records(self, planner: Planner) {
+  for option in @options {
+    for audience, history in @histories {
+      expect planner.rest(audience, option.name) == option.rest(history)
+    }
+
+    var left = copy option.responses
+    for step in planner.curve(option.name)?.steps else [] {
+      pooled = left.filter(seen => seen.rest <= step.rest)
+      expect step.responses == pooled.size
+      expect (step.reward - pooled.sum(seen => seen.reward) / F64(pooled.size)).abs() < 1e-9
+      left.retain(seen => seen.rest > step.rest)
+    }
+
+    expect left.is_empty()
+  }
+}
+
+// Adds an option to both the model and the planner, in place of any that has its name.
+fn Model.add_random_option(edit self, edit planner: Planner, name: Str, edit rng: random.Rng) {
+  if @options.find_where(option => option.name == name) is some(index) {
+    @options.remove(index)
+    planner.remove_option(name)
+  }
+
+  added = Option { name, min_rest: rng.below(2) * rng.below(6), full_rest: rng.below(8) }
+  planner.add_option(name, added.min_rest, added.full_rest)
+  @options.push(added)
+}
+
+// Takes a turn in both. The choice needn't be ready, and its response may never come.
+fn Model.take_random_turn(edit self, edit planner: Planner, edit rng: random.Rng) {
+  audience = if rng.chance(0.8) { "ann" } else { "bob" }
+  if @options.is_empty() or rng.chance(0.2) {
+    planner.skip_turn(audience)
+    @histories[audience].push(empty)
+    return
+  }
+
+  edit option = @options[rng.below(@options.size)]
+  if rng.chance(0.2) {
+    planner.record_choice(audience, option.name)
+  } else {
+    rest = option.counted_rest(@histories[audience])
+    reward = F64(2 * rest + rng.between(-9, 5))
+    planner.record(audience, option.name, reward)
+    option.responses.push(Response { rest, reward })
+    @rewards.push(reward)
+  }
+
+  @histories[audience].push(option.name)
+}
+
+test "no rotation beats the plan, on the curves that the planner fitted" (seed: u32) {
+  var rng = random.new(seed)
+
+  // Listing every rotation is slow, so a longer lookahead gets fewer options.
+  (lookahead, most_options) = [(1, 6), (2, 6), (3, 6), (4, 5), (5, 3), (8, 2)][rng.below(6)]
+  var model = Model { lookahead, exploration: [0.0, 0.5, 3.0][rng.below(3)] }
+  var planner = Planner(lookahead, model.exploration)
+  for _ in 0..8 {
+    for _ in 0..rng.below(20) { model.take_random_turn(edit planner, edit rng) }
+    for _ in 0..rng.below(2) * rng.below(4) {
+      model.add_random_option(edit planner, "{rng.below(most_options)}", edit rng)
+    }
+
+    model.expect_same_records(planner)
+    for audience, _ in model.histories { model.expect_best_plan(planner, audience) }
+  }
+}
