@@ -206,6 +206,13 @@ test "a removed option isn't planned, and still has to rest if it comes back" {
   expect planner.plan("ann").names() == "- - soup - -" and planner.curve("soup") is none
 }
 
+test "ties still go by the order of adding after a removal" {
+  var planner = planner_with([("a", 0), ("b", 0), ("c", 0), ("d", 0)])
+  planner.remove_option("a")
+  planner.add_option("a")
+  expect planner.plan("ann").names() == "b c d a b"
+}
+
 type Dish = soup | stew | pie
 type Diner = ann | bob
 type MinRest = Int where 0 <= it <= 4

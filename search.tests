@@ -52,14 +52,44 @@ test "equal options take turns, starting with the longest rested" {
   expect best_of(samples, 6) == [some(2), some(1), some(0), some(2), some(1), some(0)]
 }
 
-// The fewest empty turns that the coming turns can have, and the best score with that many. It
-// tries every ready option at every turn. If `picks` is given, it follows those instead.
-fn exhaustive(samples: [Sample], turns: Int, picks: [Pick]) -> (Int, F64) {
-  if turns == 0 { return (0, 0.0) }
+test "of two rotations with the same total, the one that scores more now wins" {
+  // 9 + 0.9 * 0 and 0 + 0.9 * 10 are both 9. The first option has rested longer.
+  samples = [
+    Sample { min_rest: 1, rest: 5, scores: [0.0] },
+    Sample { min_rest: 1, rest: 1, scores: [0.0, 9.0, 10.0] },
+  ]
+  expect best_of(samples, 2) == [some(1), some(0)]
+}
+
+test "the worst move is found when every better one should be saved" {
+  lookahead = each(1..=8)
+
+  // Each can be used once. Option 0 is worth nothing, and option n is worth far more from turn n
+  // on.
+  samples = List.filled_by(lookahead, index => Sample {
+    min_rest: 20,
+    rest: 20,
+    scores: List.filled(20 + index, F64(index)) + [1000.0 * F64(min(index, 1))],
+  })
+
+  for turn, pick in best_of(samples, lookahead) { expect pick == turn }
+}
+
+// The fewest empty turns that the coming turns can have, the best score with that many, and the
+// picks that get it. It tries every ready option at every turn. If `picks` is given, it follows
+// those instead.
+fn exhaustive(samples: [Sample], turns: Int, picks: [Pick]) -> (Int, F64, List<Pick>) {
+  if turns == 0 { return (0, 0.0, []) }
   var ways = List<Pick>()
   for index, sample in samples {
     if (sample.rest else 99) >= sample.min_rest { ways.push(index) }
   }
+
+  // Of equal outcomes the first wins, so this is the order for ties.
+  ways.sort_by(way => {
+    sample = samples[way else panic("it's an index")]
+    (-sample.score(sample.rest), -(sample.rest else 99))
+  })
 
   if ways.is_empty() { ways.push(none) }
   if not picks.is_empty() {
@@ -73,12 +103,12 @@ fn exhaustive(samples: [Sample], turns: Int, picks: [Pick]) -> (Int, F64) {
       sample.rest = if way == index { 0 } else { sample.rest.map(rest => rest + 1) }
     }
 
-    (empty, score) = exhaustive(next, turns - 1, picks.last_items(turns - 1))
+    (empty, score, later) = exhaustive(next, turns - 1, picks.last_items(turns - 1))
     now = if way is some(index) { samples[index].score(samples[index].rest) } else { 0.0 }
-    (empty + Int(way is none), now + 0.9 * score)
+    (empty + Int(way is none), now + 0.9 * score, [way] + later)
   })
 
-  outcomes.min_by(((empty, score)) => (empty, -score)) else panic("there's always a way")
+  outcomes.min_by(((empty, score, _)) => (empty, -score)) else panic("there's always a way")
 }
 
 fn random_sample(edit rng: random.Rng) -> Sample {
@@ -92,7 +122,7 @@ fn random_sample(edit rng: random.Rng) -> Sample {
   }
 }
 
-test "no rotation beats the one that's found" (seed: u32) {
+test "no rotation beats the one that's found, or wins a tie with it" (seed: u32) {
   var rng = random.new(seed)
   samples = List.filled_by(rng.between(1, 7), _ => random_sample(edit rng))
   lookahead = rng.between(1, if samples.size <= 2 { 8 } else { 4 })
