@@ -10,7 +10,7 @@ pub type Reward = F64 where -1e100 <= it <= 1e100
 pub data Step { rest: Size, reward: Reward, responses: Size } where responses > 0
 
 // The mean response at each rest that has had one, from the shortest rest to the longest.
-pub type Responses { pub readonly by_rest: List<Step>, count: Size }
+pub type Responses { pub readonly by_rest: List<Step>, pub readonly count: Size }
   claim every at in 1..@by_rest.size { @by_rest[at - 1].rest < @by_rest[at].rest }
   claim @count == @by_rest.sum(step => step.responses)
 

@@ -47,7 +47,10 @@ Problem is Shown {
 // How many turns past its minimum rest an option keeps recovering, unless the caller says.
 const default_recovery = 10
 
-data Option { min_rest: Size, full_rest: Size, responses: Responses = Responses() }
+type Option { min_rest: Size, full_rest: Size, responses: Responses = Responses() }
+  claim every step in @responses.by_rest { step.rest <= @full_rest }
+
+pub Option is Json
 
 pub type Planner {
   options: Map<Text, Option>,
@@ -56,6 +59,8 @@ pub type Planner {
   lookahead: Lookahead,
   exploration: Exploration,
 }
+  // The spread also counts the responses of options that have been removed.
+  claim @options.values().sum(option => option.responses.count) <= @spread.count
 
 pub Planner is Json { is_saved = true }
 

@@ -292,6 +292,47 @@ test "a damaged save is refused" {
   expect json.try_decode<Planner>(json.encode(planner).replace(good, bad)) is none
 }
 
+// As the first release wrote it.
+const first_save = `{"options":{"soup":{"min_rest":1,"full_rest":3,"responses":{"by_rest":[{"rest":3,"reward":2,"responses":1}],"count":1}},`
+  + `"stew":{"min_rest":2,"full_rest":12,"responses":{"by_rest":[{"rest":12,"reward":3,"responses":1}],"count":1}}},`
+  + `"audiences":{"ann":{"turns":2,"last_used":{"soup":0,"stew":1}}},`
+  + `"spread":{"count":2,"mean":2.5,"squares":0.5},"lookahead":5,"exploration":0.5}`
+
+test "a save from the first release is still read" {
+  var planner = Planner()
+  planner.add_option("soup", min_rest: 1, full_rest: 3)
+  planner.add_option("stew", min_rest: 2)
+  planner.record("ann", "soup", 2.0)
+  planner.record("ann", "stew", 3.0)
+  expect json.decode<Planner>(first_save) == planner
+}
+
+test "a save whose parts disagree is refused" {
+  (good, bad) = each(
+    (`"rest":3`, `"rest":9`),
+    (`"rest":3`, `"rest":4`),
+    (`"full_rest":12`, `"full_rest":11`),
+    (`"count":2`, `"count":0`),
+    (`"count":2,"mean":2.5,"squares":0.5`, `"count":0,"mean":0,"squares":0`),
+    (`"count":2,"mean":2.5,"squares":0.5`, `"count":1,"mean":2,"squares":0`),
+  )
+
+  expect json.try_decode<Planner>(first_save.replace(good, bad)) is none
+}
+
+// With a mean of 7, a first reward of 0.1 once made `record` panic.
+test "a save whose spread has a mean or squares, but no rewards, is refused" {
+  (good, bad) = each((`"mean":0`, `"mean":7`), (`"squares":0`, `"squares":7`))
+  expect json.try_decode<Planner>(json.encode(Planner()).replace(good, bad)) is none
+}
+
+test "a save is read back after an option that had responses is removed" {
+  var planner = json.decode<Planner>(first_save)
+  planner.remove_option("soup")
+  if each(false, true) { planner.add_option("soup", full_rest: 1) }
+  expect json.decode<Planner>(json.encode(planner)) == planner
+}
+
 test "the longest minimum rest means once only" {
   var planner = planner_with([("welcome", 1 << 56)])
   expect planner.plan("ann").names() == "welcome - - - -"

@@ -4,7 +4,9 @@ import json { Json }
 import ./curve { Reward }
 
 // `squares` is the sum of the rewards' squared distances from their mean.
-pub type Spread { count: Size, mean: Reward, squares: F64 } where 0.0 <= squares <= 1e250
+pub type Spread { pub readonly count: Size, mean: Reward, squares: F64 }
+  where 0.0 <= squares <= 1e250
+  claim @count > 0 or (@mean == 0.0 and @squares == 0.0)
 
 pub Spread is Json
 
