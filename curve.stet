@@ -32,7 +32,28 @@ pub fn counted_rest(rest: Size?, full_rest: Size) -> Size { min(rest else full_r
 
 pub fn Responses.new() -> Responses { Responses { by_rest: [], count: 0 } }
 
+pub spec fn Responses.count_at(self, rest: Int) -> Int {
+  @by_rest.sum(step => if step.rest == rest { step.responses } else { 0 })
+}
+
+// One response was counted at this rest, and none at any other. The other rests keep their means,
+// and if it's the first at its rest, that rest's mean is its reward.
+pub spec fn gained_response(before: Responses, after: Responses, rest: Int, reward: F64) -> Bool {
+  (every other: Size {
+    after.count_at(other) == before.count_at(other) + Int(other == rest)
+  })
+    and every step in after.by_rest {
+      if step.rest == rest {
+        step.responses > 1 or step.reward == reward
+      } else {
+        any kept in before.by_rest { identical(kept, step) }
+      }
+    }
+}
+
 pub fn Responses.add(edit self, rest: Size, reward: Reward) {
+  claim gained_response(old self, self, rest, reward)
+
   @count += 1
   response = Step { rest, reward, responses: 1 }
   at = @by_rest.partition_point(step => step.rest < rest)

@@ -90,7 +90,7 @@ pub fn Planner.add_option(edit self, name: Str, min_rest: Size = 0, full_rest: S
     other == name or @min_rest(other) == (old self).min_rest(other)
   }
 
-  claim identical(@audiences, old @audiences)
+  claim identical(@audiences, old @audiences) and keeps_other_options(old self, self, name)
 
   if @options.has(name) { fail :duplicate_option(name) }
 
@@ -108,7 +108,7 @@ pub fn Planner.remove_option(edit self, name: Str) fails Problem {
     other == name or @min_rest(other) == (old self).min_rest(other)
   }
 
-  claim identical(@audiences, old @audiences)
+  claim identical(@audiences, old @audiences) and keeps_other_options(old self, self, name)
 
   if not @options.has(name) { fail :unknown_option(name) }
   @options.retain((other, _) => other != name)
@@ -138,7 +138,7 @@ pub fn Planner.plan(self, audience: Str) -> Plan {
 // Reports that an audience was given an option, which takes one of its turns, and how well that
 // went. A higher reward is better. The option needn't be the planned one, or even be ready.
 pub fn Planner.record(edit self, audience: Str, option: Str, reward: F64) fails Problem {
-  claim fails == (not (old @options).has(option) or Reward.of(reward) is none)
+  claim fails == (not (old @options).has(option) or not (-1e100 <= reward <= 1e100))
   claim if succeeds {
     took_turn(old self, self, audience, option)
   } else {
@@ -146,6 +146,9 @@ pub fn Planner.record(edit self, audience: Str, option: Str, reward: F64) fails 
   }
 
   claim keeps_min_rests(old self, self)
+  claim if succeeds {
+    learned(old self, self, option, (old self).rest(audience, option), reward)
+  }
 
   // The reward is checked first, so that a bad one doesn't leave the turn taken.
   if Reward.of(reward) is none { fail :bad_reward(reward) }
@@ -177,8 +180,12 @@ pub fn Planner.record_choice(edit self, audience: Str, option: Str) -> ignorable
 // Reports the response to an earlier choice. It takes no turn, and may come late or out of order.
 // Each call counts as one response, so report each receipt once.
 pub fn Planner.record_response(edit self, receipt: Receipt, reward: F64) fails Problem {
-  claim fails == (not (old @options).has(receipt.option) or Reward.of(reward) is none)
+  claim fails == (not (old @options).has(receipt.option) or not (-1e100 <= reward <= 1e100))
   claim if fails { identical(self, old self) }
+  claim if succeeds {
+    learned(old self, self, receipt.option, receipt.rest, reward)
+  }
+
   claim identical(@audiences, old @audiences) and keeps_min_rests(old self, self)
 
   checked = Reward.of(reward) else fail :bad_reward(reward)
@@ -274,4 +281,21 @@ spec fn keeps_other_audiences(before: Planner, after: Planner, audience: Str) ->
 
 spec fn keeps_min_rests(before: Planner, after: Planner) -> Bool {
   every option: Text { after.min_rest(option) == before.min_rest(option) }
+}
+
+// The response counts once, for its own option, at the rest that its choice had. A first use, or
+// one after more than the full rest, counts at the full rest.
+spec fn learned(before: Planner, after: Planner, option: Str, rest: Size?, reward: F64) -> Bool {
+  was = before.options.get(option) else return false
+  now = after.options.get(option) else return false
+  counted = if rest is some(turns) and turns < was.full_rest { turns } else { was.full_rest }
+  now.full_rest == was.full_rest
+    and curve.gained_response(was.responses, now.responses, counted, reward)
+    and keeps_other_options(before, after, option)
+}
+
+spec fn keeps_other_options(before: Planner, after: Planner, option: Str) -> Bool {
+  every other: Text {
+    other == option or identical(after.options.get(other), before.options.get(other))
+  }
 }
