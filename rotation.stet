@@ -61,12 +61,18 @@ pub type Planner {
 }
   // The spread also counts the responses of options that have been removed.
   claim @options.values().sum(option => option.responses.count) <= @spread.count
+  claim every pub method except [record, record_choice, skip_turn] { keeps_rests(old self, self) }
+  claim every pub method {
+    @lookahead == old @lookahead and @exploration == old @exploration
+  }
 
 pub Planner is Json { is_saved = true }
 
 // `lookahead` is how many turns each plan covers. `exploration` is how keen the planner is to try
 // options and rests that it knows little about. At 0 it takes the fitted curves at their word.
 pub fn Planner.new(lookahead: Lookahead = 5, exploration: Exploration = 0.5) -> Planner {
+  claim result.lookahead == lookahead and result.exploration == exploration
+  claim every option: Text { result.min_rest(option) is none }
   claim every audience: Text {
     every option: Text { result.rest(audience, option) is none }
   }
@@ -275,6 +281,14 @@ spec fn keeps_other_audiences(before: Planner, after: Planner, audience: Str) ->
   every other: Text {
     every option: Text {
       other == audience or after.rest(other, option) == before.rest(other, option)
+    }
+  }
+}
+
+spec fn keeps_rests(before: Planner, after: Planner) -> Bool {
+  every audience: Text {
+    every option: Text {
+      after.rest(audience, option) == before.rest(audience, option)
     }
   }
 }
