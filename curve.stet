@@ -27,6 +27,17 @@ spec fn rises(steps: [Step]) -> Bool {
   }
 }
 
+// A flat line would never fall either. So the steps have to count every response, and if the means
+// already rise, they have to be just those means.
+pub spec fn follows(steps: [Step], means: [Step]) -> Bool {
+  steps.sum(step => step.responses) == means.sum(step => step.responses)
+    and if rises_strictly(means) { identical(steps, means) }
+}
+
+spec fn rises_strictly(steps: [Step]) -> Bool {
+  every at in 1..steps.size { steps[at - 1].reward < steps[at].reward }
+}
+
 // A curve is flat from its option's full rest on, so longer rests and first uses count as that one.
 pub fn counted_rest(rest: Size?, full_rest: Size) -> Size { min(rest else full_rest, full_rest) }
 
@@ -68,12 +79,24 @@ pub fn Responses.add(edit self, rest: Size, reward: Reward) {
 // responses. This is isotonic regression: wherever the means fall, neighboring rests are pooled.
 pub fn Responses.fit(self) -> Curve? {
   claim (result is none) == @by_rest.is_empty()
+  claim if result is some(fitted) { follows(fitted.steps, @by_rest) }
 
   if @by_rest.is_empty() { return none }
   var steps = List<Step>()
-  for seen in @by_rest {
+  for at, seen in @by_rest {
+    invariant rises(steps)
+    invariant steps.sum(done => done.responses) == @by_rest[..at].sum(done => done.responses)
+    invariant if rises_strictly(@by_rest) { identical(steps, @by_rest[..at]) }
+
     var step = seen
     while steps.last() is some(shorter) and shorter.reward >= step.reward {
+      invariant rises(steps)
+      invariant steps.sum(done => done.responses) + step.responses
+        == @by_rest[..at + 1].sum(done => done.responses)
+      invariant if rises_strictly(@by_rest) {
+        identical(steps, @by_rest[..at]) and identical(step, seen)
+      }
+
       step = pooled(shorter, step)
       _ = steps.pop()
     }
@@ -87,6 +110,11 @@ pub fn Responses.fit(self) -> Curve? {
 // Returns the reward to expect after a rest. A rest that has had no responses gets the reward of
 // the next longer one that has, or of the longest.
 pub fn Curve.reward_at(self, rest: Size) -> F64 {
+  claim every index, step in @steps {
+    is_past_earlier = every earlier in 0..index { @steps[earlier].rest < rest }
+    if is_past_earlier and (rest <= step.rest or index == @steps.size - 1) { result == step.reward }
+  }
+
   at = @steps.find_where(step => rest <= step.rest) else (@steps.size - 1)
   @steps[at].reward
 }

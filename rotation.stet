@@ -222,6 +222,12 @@ pub fn Planner.min_rest(self, option: Str) -> Size? { @options.get(option)?.min_
 
 // Returns an option's fitted recovery curve, or none if it has had no responses.
 pub fn Planner.curve(self, option: Str) -> Curve? fails Problem {
+  claim fails == not @options.has(option)
+  claim if succeeds {
+    means = @options[option].responses.by_rest
+    if result is some(fitted) { curve.follows(fitted.steps, means) } else { means.is_empty() }
+  }
+
   found = @options.get(option) else fail :unknown_option(option)
   found.responses.fit()
 }
