@@ -21,6 +21,12 @@ pub fn range_of(outlooks: [Outlook]) -> Range {
 
 pub fn Outlook.has_responses(self) -> Bool { @curve is not none }
 
+// Returns what it's worth to wait some turns and then use an option, given its rest now.
+pub fn Outlook.first_score(self, rest: Size?, wait: Size, others: Range) -> F64 {
+  // Waiting past the full rest adds nothing, and might not fit in a Size.
+  @score(rest.map(now => min(now + wait, @full_rest)), others)
+}
+
 // Returns what a use is worth after a rest, which is none for a first use. More rest never scores
 // less, which the search relies on.
 pub fn Outlook.score(self, rest: Size?, others: Range) -> F64 {

@@ -123,6 +123,7 @@ pub fn Planner.remove_option(edit self, name: Str) fails Problem {
 // Returns an audience's next choice and the rotation that it begins. Planning changes nothing, so
 // report what you then do with `record` or `skip_turn`, and plan again for the turn after.
 pub fn Planner.plan(self, audience: Str) -> Plan {
+  claim terminates
   claim result.rotation.size == @lookahead and result.next == result.rotation[0]
   claim every turn, choice in result.rotation {
     match choice {
@@ -236,7 +237,7 @@ fn Option.outlook(self, doubt: Doubt) -> Outlook { Outlook(@responses, @full_res
 
 // Describes each option to the search, as it stands for one audience.
 fn Planner.candidates(self, audience: Str) -> List<Candidate> {
-  claim result.size == @options.size
+  claim result.size == @options.size and search.has_scores(result, @lookahead)
   claim every index, candidate in result {
     candidate.min_rest == @options.value_at(index).min_rest
       and candidate.rest == @rest(audience, @options.key_at(index))
@@ -253,7 +254,7 @@ fn Planner.candidates(self, audience: Str) -> List<Candidate> {
       is_newcomer: rest is none and not outlooks[index].has_responses(),
       first_scores: List.filled_by(
         @lookahead,
-        turn => outlooks[index].score(rest.map(now => now + turn), range),
+        turn => outlooks[index].first_score(rest, turn, range),
       ),
       repeat_scores: List.filled_by(@lookahead, gap => outlooks[index].score(gap, range)),
     }

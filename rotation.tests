@@ -340,6 +340,19 @@ test "the longest minimum rest means once only" {
   expect planner.plan("ann").names() == "- - - - -"
 }
 
+// Adding the turns of the lookahead to this rest once overflowed.
+test "the longest rest that a save can hold is planned for" {
+  planner = json.decode<Planner>(first_save.replace(`"turns":2`, "\"turns\":{1 << 56}"))
+  expect planner.plan("ann") == planner.plan("bob")
+}
+
+test "any planner that a save can hold has a plan" (planner: Planner) {
+  restored = json.decode<Planner>(json.encode(planner))
+  for audience in planner.audiences.keys() + ["someone new"] {
+    expect restored.plan(audience) == planner.plan(audience)
+  }
+}
+
 test "a long playlist is planned at the longest lookahead" {
   var planner = Planner(lookahead: 8)
   for song in 0..2000 {

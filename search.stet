@@ -27,12 +27,16 @@ pub type Pick = Size?
 
 // `rankings` has all the candidates for each turn, with the best first use first.
 type Search { candidates: [Candidate], rankings: List<List<Size>> }
+  claim has_scores(@candidates, @rankings.size)
   claim every ranked in @rankings {
     every index in 0..@candidates.size { ranked.has(index) }
   }
+  claim every ranked in @rankings {
+    every index in ranked { index < @candidates.size }
+  }
 
 // A way to use one turn. A debut is the use of a newcomer in a rotation's first turn.
-type Move { index: Size, is_debut: Bool = false, score: F64, rest: Size? }
+type Move { index: Size, is_debut: Bool = false, score: F64, rest: Int? }
 
 // A whole rotation, and what its turns from some point on add up to.
 type Outcome { picks: List<Pick>, empty_turns: Size, has_debut: Bool = false, score: F64 }
@@ -41,6 +45,9 @@ type Outcome { picks: List<Pick>, empty_turns: Size, has_debut: Bool = false, sc
 // newcomer, and then the one with the highest score. Ties go to the higher score now, then the
 // longer rest, and then the earlier candidate.
 pub fn best_rotation(candidates: [Candidate], lookahead: Lookahead) -> List<Pick> {
+  proved require has_scores(candidates, lookahead)
+
+  claim never panics except ["deep recursion"]
   claim result.size == lookahead and respects_rests(candidates, result)
 
   rankings = List.filled_by(lookahead, turn => ranking(candidates, turn))
@@ -49,6 +56,7 @@ pub fn best_rotation(candidates: [Candidate], lookahead: Lookahead) -> List<Pick
 
 fn ranking(candidates: [Candidate], turn: Size) -> List<Size> {
   claim every index in 0..candidates.size { result.has(index) }
+  claim every index in result { index < candidates.size }
 
   var indexes = List.filled_by(candidates.size, index => Size(index))
   indexes.sort_by(index => first_use(candidates, index, turn).preference())
@@ -77,6 +85,8 @@ fn Search.best_after(self, picks: [Pick]) -> Outcome {
   decreases @rankings.size - picks.size
 
   claim terminates
+  claim never panics except ["deep recursion"]
+  claim result.empty_turns <= @rankings.size - picks.size
   claim result.picks.size == @rankings.size and respects_rests(@candidates, result.picks)
 
   if picks.size == @rankings.size { return Outcome { picks, empty_turns: 0, score: 0.0 } }
@@ -152,6 +162,12 @@ fn Search.move_after(self, picks: [Pick], index: Size) -> Move? {
   }
 
   if move.rest is some(rest) and rest < candidate.min_rest { none } else { move }
+}
+
+pub spec fn has_scores(candidates: [Candidate], turns: Int) -> Bool {
+  every candidate in candidates {
+    candidate.first_scores.size == turns and candidate.repeat_scores.size == turns
+  }
 }
 
 // Whether a candidate has had its minimum rest by a turn, since every use of it before that turn.
