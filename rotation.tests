@@ -85,6 +85,34 @@ test "a refused call changes nothing" {
   expect planner == before
 }
 
+expect "{Problem.unknown_option("pie")}" == `there's no option named "pie"`
+expect "{Problem.duplicate_option("pie")}" == `there's already an option named "pie"`
+
+expect "{Problem.bad_reward(1e101)}"
+  == "a reward must be from -1e100 to 1e100, but this one is 1e+101"
+
+test "the most extreme rewards and exploration still give a sound plan" {
+  var planner = Planner(lookahead: 3, exploration: each(0.0, 1e100))
+  for (option, reward) in [("liver", -1e100), ("pie", 1e100)] {
+    planner.add_option(option, min_rest: 1, full_rest: 0)
+    planner.record("bob", option, reward)
+  }
+
+  planner.record("bob", "liver", -1e100)
+  expect planner.plan("ann").names() == "pie liver pie"
+}
+
+test "a late response to a removed option is refused until the option is added again" {
+  var planner = planner_with([("soup", 0)])
+  receipt = planner.record_choice("ann", "soup")
+  planner.remove_option("soup")
+  expect planner.record_response(receipt, 1.0) fails :unknown_option("soup")
+
+  planner.add_option("soup", full_rest: 2)
+  planner.record_response(receipt, 1.0)
+  expect planner.curve("soup")?.steps == [Step { rest: 2, reward: 1.0, responses: 1 }]
+}
+
 test "a late response counts for the rest that its choice had, and takes no turn" {
   var planner = planner_with([("soup", 0)])
   first = planner.record_choice("ann", "soup")

@@ -113,3 +113,25 @@ test "a settled rotation doesn't put off a newcomer" (seed: u32) {
 
 // Here every plan once had the newcomer in its second turn.
 expect choice_after_newcomer(3728270653) == :use("new")
+
+test "a newcomer that's saved to fill an empty turn is still tried within the lookahead" (
+  seed: u32,
+) {
+  var rng = random.new(seed)
+  lookahead = rng.between(1, 8)
+  var planner = Planner(lookahead)
+  for option in 0..rng.between(1, 3) {
+    planner.add_option("{option}", min_rest: rng.below(6))
+    planner.record(if rng.chance(0.5) { "ann" } else { "bob" }, "{option}", rng.float())
+  }
+
+  planner.add_option("new", min_rest: 99)
+  for _ in 0..lookahead {
+    match planner.plan("ann").next {
+      :use(name) => planner.record("ann", name, rng.float())
+      :none_ready => planner.skip_turn("ann")
+    }
+  }
+
+  expect planner.rest("ann", "new") is not none
+}
