@@ -52,6 +52,12 @@ test "equal options take turns, starting with the longest rested" {
   expect best_of(samples, 6) == [some(2), some(1), some(0), some(2), some(1), some(0)]
 }
 
+test "the longer rest wins a tie, however long both are" {
+  rest = each(5, 1000, (1 << 56) - 1)
+  samples = [Sample { rest, scores: [1.0] }, Sample { rest: rest + 1, scores: [1.0] }]
+  expect best_of(samples, 1) == [some(1)]
+}
+
 test "of two rotations with the same total, the one that scores more now wins" {
   // 9 + 0.9 * 0 and 0 + 0.9 * 10 are both 9. The first option has rested longer.
   samples = [
