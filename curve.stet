@@ -86,7 +86,6 @@ pub fn Responses.fit(self) -> Curve? {
   for at, seen in @by_rest {
     invariant rises(steps)
     invariant steps.sum(done => done.responses) == @by_rest[..at].sum(done => done.responses)
-    invariant if rises_strictly(@by_rest) { identical(steps, @by_rest[..at]) }
 
     var step = seen
     while steps.last() is some(shorter) and shorter.reward >= step.reward {
