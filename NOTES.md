@@ -12,6 +12,7 @@
 4. One audience's choices never change another audience's rest counts.
 5. A report that's refused changes nothing.
 6. A favorite is saved for later when that earns more over the turns that are planned.
+7. Every save that a planner writes is read back. One is refused if it has responses beyond an option's full rest, or more responses than its spread of rewards has counted.
 
 ## Other rules that a user would notice
 - A turn is never left empty while an option is ready, even if its reward is negative. The rotation with the fewest empty turns wins, and reward decides among those.
@@ -22,4 +23,4 @@
 - A `full_rest` that's no more than `min_rest` means that the option is fully recovered whenever it's ready.
 - Old responses count as much as new ones.
 - An audience exists from its first report or skipped turn, and is kept for good. Names are compared exactly.
-- A removed option's rests go on being counted, in case it's added again. A late response to it is refused unless it has been.
+- A removed option's rests go on being counted, in case it's added again. A late response to it is refused unless it has been. Its earlier rewards still count in the spread of rewards, which sets the size of the bonus for exploration.

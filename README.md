@@ -47,26 +47,38 @@ All audiences teach the same curves. If their tastes differ, give each its own p
 | `rest(audience, option)`, `min_rest(option)` | Return the rest so far (none if it was never used), and the minimum. |
 | `curve(option)` | Returns the fitted curve, or none before any response. Read it with `reward_at(rest)` or `steps`. |
 
-A call fails with a `Problem` for an unknown option, a duplicate one or a bad reward. To keep a planner or a receipt between runs, use `json.encode(planner)` and `json.decode<Planner>(text)`.
+A call fails with a `Problem` for an unknown option, a duplicate one or a bad reward. To keep a planner or a receipt between runs, use `json.encode(planner)` and `json.decode<Planner>(text)`. Decoding refuses a number that's out of range, responses beyond an option's full rest, and counts that don't add up. A save has no checksum, so other damage, such as a changed reward or an option whose responses are missing, goes unnoticed.
 
 ## How it decides
-Each curve is the closest fit to the responses that never falls (isotonic regression). For planning, a rest with few responses gets a bonus, which shrinks as more come in. The planner then finds the rotation with the highest total, counting each turn as 0.9 of the one before. It uses no clock and no randomness.
+Each curve is the closest fit to the responses that never falls (isotonic regression). For planning, a rest with few responses gets a bonus, which shrinks as more come in. An option with no responses is assumed to recover from the worst of the others' scores to the best. Of the rotations that keep the minimum rests, the planner picks by these, in order:
+1. The fewest empty turns.
+2. Starting with a newcomer, which is an option with no responses that this audience has never had.
+3. The highest total, counting each turn as 0.9 of the one before. This also decides which of several newcomers goes first.
+
+It uses no clock and no randomness.
 
 The plan is the best for the turns that it covers, which isn't always the best in the long run. Faint signals take a while: in simulations with clicks on about 1 turn in 20, it took thousands of turns to beat taking the options in order.
 
 A plan for 1,000 options took under 1 ms, or 10 ms with a lookahead of 8. For 100,000 options it took about 0.1 s. A report took under 1 µs.
 
 ## What's proved
+These hold for every call that doesn't panic, on a new planner or one that was read from a save.
 - No option is planned before its minimum rest has passed, counting both the reported choices and the rotation's own earlier turns.
 - A turn is `:none_ready` exactly when no option is ready.
-- A fitted curve never falls as rest grows.
-- A reported choice sets that option's rest to 0, and adds one to the audience's other rests. A skipped turn adds one to them all. Neither changes another audience's rests, and responses, new options and removals change nobody's.
-- A report, an addition or a removal that's refused changes nothing.
+- Planning ends, with a choice for each turn of the lookahead that you set. No index or number in its search goes out of range. That isn't proved of the fitting and scoring that come before the search.
+- A fitted curve never falls as rest grows. It counts all of its option's responses, and if their means already rise from each rest to the next, its steps are just those means. Working out a mean of several responses is only tested.
+- A response counts once, for its own option, at the rest that its choice had. A first use, or a rest beyond the full one, counts as the full rest. That's the one you gave, or else `min_rest + 10` (`min_rest` if that would pass 2^56).
+- Adding, removing or responding to an option leaves the other options' settings and responses alone.
+- A reported choice sets that option's rest to 0, and adds one to the audience's other rests. A skipped turn adds one to them all. Neither changes another audience's rests, and no other call changes anyone's.
+- A report is refused exactly when its option is unknown or its reward is out of range. A report, an addition or a removal that's refused changes nothing.
 
 ## What's only tested
-- That a curve is the closest fit, against the textbook formula, and that each response counts for the right rest.
-- That no rotation scores better than the planned one, against a search of them all.
+- That a curve is the closest fit, against the textbook formula, and that each step is the mean of its responses.
+- That no rotation beats the plan, by the order above. A model keeps every report, works out the scores from the fitted curves, and lists every rotation, from 6 options over 3 turns to 2 options over 8. The order of ties is tested against a full search on made-up scores.
 - That it learns: it rests a favorite, copes with noise, and tries new and unlucky options.
-- That a saved planner reads back the same.
+- That a saved planner reads back the same, including one from the first release.
 
-Indexes and number ranges that aren't proved are checked at run time. So are `lookahead`, `exploration` and the rests that you pass: one that's out of range, such as a negative rest, panics.
+## What's checked at run time
+- A save is checked as it's decoded. It's proved that no call leaves a planner in a state that those checks refuse.
+- `lookahead`, `exploration` and the rests that you pass. One that's out of range, such as a negative rest, panics.
+- Indexes and number ranges in fitting and scoring, and that no count of turns or responses passes 2^56.

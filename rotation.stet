@@ -105,8 +105,8 @@ pub fn Planner.add_option(edit self, name: Str, min_rest: Size = 0, full_rest: S
   @options[name] = Option { min_rest, full_rest: full_rest else default_full_rest }
 }
 
-// Removes an option and what was learned about it. Its rests are still counted, so if it's added
-// again, it isn't chosen too soon.
+// Removes an option and its curve. Its rests are still counted, so if it's added again, it isn't
+// chosen too soon.
 pub fn Planner.remove_option(edit self, name: Str) fails Problem {
   claim fails == not (old @options).has(name)
   claim if succeeds { @min_rest(name) is none } else { identical(self, old self) }
