@@ -1,5 +1,7 @@
 // Finds the best rotation for the next few turns.
 
+import cost
+
 // The search's work grows as the factorial of this: 120 rotations for 5 turns, and 40,320 for 8.
 pub type Lookahead = Int where 1 <= it <= 8
 
@@ -27,7 +29,7 @@ pub type Pick = Size?
 
 // `rankings` has all the candidates for each turn, with the best first use first.
 type Search { candidates: [Candidate], rankings: List<List<Size>> }
-  claim has_scores(@candidates, @rankings.size)
+  claim @rankings.size <= 8 and has_scores(@candidates, @rankings.size)
   claim every ranked in @rankings {
     every index in 0..@candidates.size { ranked.has(index) }
   }
@@ -49,6 +51,9 @@ pub fn best_rotation(candidates: [Candidate], lookahead: Lookahead) -> List<Pick
 
   claim never panics except ["deep recursion"]
   claim result.size == lookahead and respects_rests(candidates, result)
+
+  // The work for the candidates and the work for the lookahead add up, and never multiply.
+  claim cost.steps() <= 10_000 * (candidates.size + 1) + search_work(lookahead)
 
   rankings = List.filled_by(lookahead, turn => ranking(candidates, turn))
   Search { candidates, rankings }.best_after([]).picks
@@ -85,6 +90,7 @@ fn Search.best_after(self, picks: [Pick]) -> Outcome {
   decreases @rankings.size - picks.size
 
   claim terminates
+  claim cost.steps() <= search_work(@rankings.size - picks.size)
   claim never panics except ["deep recursion"]
   claim result.empty_turns <= @rankings.size - picks.size
   claim result.picks.size == @rankings.size and respects_rests(@candidates, result.picks)
@@ -99,7 +105,9 @@ fn Search.best_after(self, picks: [Pick]) -> Outcome {
   }
 
   var outcomes = List<Outcome>()
-  for move in moves {
+  for done, move in moves {
+    invariant cost.steps() <= 11_000 + done * (100 + search_work(@rankings.size - picks.size - 1))
+
     later = @best_after(picks + [some(move.index)])
     outcomes.push(Outcome {
       ..later,
@@ -118,6 +126,9 @@ fn Search.best_after(self, picks: [Pick]) -> Outcome {
 fn Search.moves_after(self, picks: [Pick]) -> List<Move> {
   proved require picks.size < @rankings.size
 
+  // This runs at every step of the search, so its work can't depend on the number of candidates.
+  claim cost.steps() <= 10_000
+  claim result.size <= @rankings.size - picks.size
   claim every move in result {
     move.index < @candidates.size and is_ready(@candidates, picks, picks.size, move.index)
   }
@@ -162,6 +173,13 @@ fn Search.move_after(self, picks: [Pick], index: Size) -> Move? {
   }
 
   if move.rest is some(rest) and rest < candidate.min_rest { none } else { move }
+}
+
+// A limit on the search's steps, which doesn't depend on the number of candidates.
+spec fn search_work(turns: Int) -> Int {
+  claim result >= 0
+
+  if turns <= 0 { 20_000 } else { 20_000 + turns * (100 + search_work(turns - 1)) }
 }
 
 pub spec fn has_scores(candidates: [Candidate], turns: Int) -> Bool {
