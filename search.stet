@@ -27,14 +27,11 @@ pub data Candidate {
 // The index of the candidate to use in a turn, or none if no candidate is ready.
 pub type Pick = Size?
 
-// `rankings` has all the candidates for each turn, with the best first use first.
-type Search { candidates: [Candidate], rankings: List<List<Size>> }
-  claim @rankings.size <= 8 and has_scores(@candidates, @rankings.size)
-  claim every ranked in @rankings {
-    every index in 0..@candidates.size { ranked.has(index) }
-  }
-  claim every ranked in @rankings {
-    every index in ranked { index < @candidates.size }
+// `shortlists` has the only candidates that each turn needs to look at.
+type Search { candidates: [Candidate], shortlists: List<List<Size>> }
+  claim @shortlists.size <= 8 and has_scores(@candidates, @shortlists.size)
+  claim every turn, listed in @shortlists {
+    is_shortlist(@candidates, turn, @shortlists.size, listed)
   }
 
 // A way to use one turn. A debut is the use of a newcomer in a rotation's first turn.
@@ -55,17 +52,38 @@ pub fn best_rotation(candidates: [Candidate], lookahead: Lookahead) -> List<Pick
   // The work for the candidates and the work for the lookahead add up, and never multiply.
   claim cost.steps() <= 10_000 * (candidates.size + 1) + search_work(lookahead)
 
-  rankings = List.filled_by(lookahead, turn => ranking(candidates, turn))
-  Search { candidates, rankings }.best_after([]).picks
+  shortlists = List.filled_by(lookahead, turn => shortlist(candidates, turn, lookahead))
+  Search { candidates, shortlists }.best_after([]).picks
 }
 
-fn ranking(candidates: [Candidate], turn: Size) -> List<Size> {
-  claim every index in 0..candidates.size { result.has(index) }
-  claim every index in result { index < candidates.size }
+// Returns the candidates whose first use is best in a turn, of those that are rested by then. One
+// for each turn of the lookahead is enough. The earlier turns leave as many of them unused as there
+// are turns left, and those beat any use of a candidate further down, since a repeat scores no more
+// than a first use would.
+fn shortlist(candidates: [Candidate], turn: Size, lookahead: Lookahead) -> List<Size> {
+  proved require turn < lookahead and has_scores(candidates, lookahead)
 
-  var indexes = List.filled_by(candidates.size, index => Size(index))
+  claim never panics
+  claim is_shortlist(candidates, turn, lookahead, result)
+
+  var indexes = List<Size>()
+  for index, candidate in candidates {
+    invariant indexes.all_distinct(listed => listed)
+    invariant every listed in indexes { listed < index and is_rested(candidates, turn, listed) }
+    invariant every done in 0..index {
+      if is_rested(candidates, turn, done) { indexes.has(done) }
+    }
+
+    if candidate.allows(first_use(candidates, index, turn)) { indexes.push(index) }
+  }
+
   indexes.sort_by(index => first_use(candidates, index, turn).preference())
+  indexes.truncate(lookahead)
   indexes
+}
+
+fn Candidate.allows(self, move: Move) -> Bool {
+  if move.rest is some(rest) { rest >= @min_rest } else { true }
 }
 
 // Returns the move that uses a candidate for the first time in the rotation.
@@ -86,16 +104,16 @@ fn Move.preference(self) -> (Bool, F64, Bool, Int) {
 
 // Returns the best rotation that starts with these picks.
 fn Search.best_after(self, picks: [Pick]) -> Outcome {
-  proved require picks.size <= @rankings.size and respects_rests(@candidates, picks)
-  decreases @rankings.size - picks.size
+  proved require picks.size <= @shortlists.size and respects_rests(@candidates, picks)
+  decreases @shortlists.size - picks.size
 
   claim terminates
-  claim cost.steps() <= search_work(@rankings.size - picks.size)
+  claim cost.steps() <= search_work(@shortlists.size - picks.size)
   claim never panics except ["deep recursion"]
-  claim result.empty_turns <= @rankings.size - picks.size
-  claim result.picks.size == @rankings.size and respects_rests(@candidates, result.picks)
+  claim result.empty_turns <= @shortlists.size - picks.size
+  claim result.picks.size == @shortlists.size and respects_rests(@candidates, result.picks)
 
-  if picks.size == @rankings.size { return Outcome { picks, empty_turns: 0, score: 0.0 } }
+  if picks.size == @shortlists.size { return Outcome { picks, empty_turns: 0, score: 0.0 } }
 
   moves = @moves_after(picks)
   if moves.is_empty() {
@@ -106,7 +124,7 @@ fn Search.best_after(self, picks: [Pick]) -> Outcome {
 
   var outcomes = List<Outcome>()
   for done, move in moves {
-    invariant cost.steps() <= 11_000 + done * (100 + search_work(@rankings.size - picks.size - 1))
+    invariant cost.steps() <= 11_000 + done * (100 + search_work(@shortlists.size - picks.size - 1))
 
     later = @best_after(picks + [some(move.index)])
     outcomes.push(Outcome {
@@ -124,11 +142,11 @@ fn Search.best_after(self, picks: [Pick]) -> Outcome {
 // the later turns leave one of them free, and putting it in place of a worse move scores no less
 // now and only gives that move's option more rest.
 fn Search.moves_after(self, picks: [Pick]) -> List<Move> {
-  proved require picks.size < @rankings.size
+  proved require picks.size < @shortlists.size
 
   // This runs at every step of the search, so its work can't depend on the number of candidates.
   claim cost.steps() <= 10_000
-  claim result.size <= @rankings.size - picks.size
+  claim result.size <= @shortlists.size - picks.size
   claim every move in result {
     move.index < @candidates.size and is_ready(@candidates, picks, picks.size, move.index)
   }
@@ -137,25 +155,10 @@ fn Search.moves_after(self, picks: [Pick]) -> List<Move> {
     every index in 0..@candidates.size { not is_ready(@candidates, picks, picks.size, index) }
   }
 
-  turns_left = @rankings.size - picks.size
-  var moves = List<Move>(), first_uses = 0
-  for at, index in @rankings[picks.size] {
-    invariant if moves.is_empty() {
-      every tried in @rankings[picks.size][..at] {
-        not is_ready(@candidates, picks, picks.size, tried)
-      }
-    }
-
-    move = @move_after(picks, index) else continue
-    moves.push(move)
-
-    // A repeat scores no more than a first use would, so nothing further down can beat these.
-    if not picks.has(index) { first_uses += 1 }
-    if first_uses == turns_left { break }
-  }
-
+  proof has_unused(@shortlists[picks.size], picks)
+  var moves = @shortlists[picks.size].filter_map(index => @move_after(picks, index))
   moves.sort_by(move => move.preference())
-  moves.truncate(turns_left)
+  moves.truncate(@shortlists.size - picks.size)
   moves
 }
 
@@ -172,7 +175,7 @@ fn Search.move_after(self, picks: [Pick], index: Size) -> Move? {
     first_use(@candidates, index, turn)
   }
 
-  if move.rest is some(rest) and rest < candidate.min_rest { none } else { move }
+  if candidate.allows(move) { move } else { none }
 }
 
 // A limit on the search's steps, which doesn't depend on the number of candidates.
@@ -180,6 +183,33 @@ spec fn search_work(turns: Int) -> Int {
   claim result >= 0
 
   if turns <= 0 { 20_000 } else { 20_000 + turns * (100 + search_work(turns - 1)) }
+}
+
+// A full shortlist is longer than the picks so far, so they can't have used all of it.
+proof fn has_unused(listed: [Size], picks: [Pick]) {
+  require listed.all_distinct(index => index)
+
+  claim listed.size <= picks.size or any index in listed { not picks.has(some(index)) }
+
+  if every index in listed { picks.has(some(index)) } {
+    pigeonhole(listed, index => some(index), picks)
+  }
+}
+
+// It has `size` different candidates that are rested by the turn, or else all that are.
+spec fn is_shortlist(candidates: [Candidate], turn: Int, size: Int, listed: [Size]) -> Bool {
+  listed.size <= size
+    and listed.all_distinct(index => index)
+    and (every index in listed { is_rested(candidates, turn, index) })
+    and (listed.size == size or every index in 0..candidates.size {
+      if is_rested(candidates, turn, index) { listed.has(index) }
+    })
+}
+
+// Whether a candidate has had its minimum rest by a turn, since its last use before the rotation.
+spec fn is_rested(candidates: [Candidate], turn: Int, index: Int) -> Bool {
+  0 <= index < candidates.size
+    and if candidates[index].rest is some(rest) { rest + turn >= candidates[index].min_rest }
 }
 
 pub spec fn has_scores(candidates: [Candidate], turns: Int) -> Bool {
