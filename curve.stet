@@ -16,14 +16,16 @@ pub type Responses { pub readonly by_rest: List<Step>, pub readonly count: Size 
 
 pub Responses is Json
 
-// Reward against rest, as a staircase.
+// Reward against rest, as a staircase from the shortest rest to the longest.
 pub type Curve { pub readonly steps: List<Step> }
   claim @steps.size > 0
   claim rises(@steps)
 
 spec fn rises(steps: [Step]) -> Bool {
   every later in 0..steps.size {
-    every earlier in 0..later { steps[earlier].reward <= steps[later].reward }
+    every earlier in 0..later {
+      steps[earlier].rest < steps[later].rest and steps[earlier].reward <= steps[later].reward
+    }
   }
 }
 
@@ -85,11 +87,13 @@ pub fn Responses.fit(self) -> Curve? {
   var steps = List<Step>()
   for at, seen in @by_rest {
     invariant rises(steps)
+    invariant at == 0 or every done in steps { done.rest <= @by_rest[at - 1].rest }
     invariant steps.sum(done => done.responses) == @by_rest[..at].sum(done => done.responses)
 
     var step = seen
     while steps.last() is some(shorter) and shorter.reward >= step.reward {
       invariant rises(steps)
+      invariant step.rest == seen.rest and every done in steps { done.rest < seen.rest }
       invariant steps.sum(done => done.responses) + step.responses
         == @by_rest[..at + 1].sum(done => done.responses)
       invariant if rises_strictly(@by_rest) {
@@ -122,6 +126,11 @@ pub proof fn never_falls(curve: Curve, shorter: Size, longer: Size) {
   require shorter <= longer
 
   claim curve.reward_at(shorter) <= curve.reward_at(longer)
+}
+
+// Reading the steps and calling `reward_at` give the same curve.
+pub proof fn agrees_with_steps(curve: Curve) {
+  claim every step in curve.steps { curve.reward_at(step.rest) == step.reward }
 }
 
 fn pooled(shorter: Step, longer: Step) -> Step {
