@@ -233,6 +233,12 @@ pub fn Planner.curve(self, option: Str) -> Curve? fails Problem {
   found.responses.fit()
 }
 
+// A save loses nothing, not even the order of the options, which settles ties.
+pub proof fn saves_read_back(planner: Planner, receipt: Receipt) {
+  claim json.is_copy(json.try_decode<Planner>(json.encode(planner)), planner)
+  claim json.try_decode<Receipt>(json.encode(receipt)) == receipt
+}
+
 fn Option.outlook(self, doubt: Doubt) -> Outlook { Outlook(@responses, @full_rest, doubt) }
 
 // Describes each option to the search, as it stands for one audience.
