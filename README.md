@@ -70,7 +70,7 @@ These hold for every call that doesn't panic, on a new planner or one that was r
 - No option is planned before its minimum rest has passed, counting both the reported choices and the rotation's own earlier turns.
 - A turn is `:none_ready` exactly when no option is ready.
 - Planning ends, with a choice for each turn of the lookahead that you set. No index or number in its search goes out of range. That isn't proved of the fitting and scoring that come before the search.
-- The search's steps have a limit in two parts, one in proportion to the number of options and one for the lookahead, which add and never multiply. The limit is loose, and leaves out the fitting and scoring.
+- However many options there are, the search tries no more of them in a turn than there are turns left to plan. How long that takes is only tested.
 - A fitted curve never falls as rest grows, whether you read it by `reward_at` or by `steps`. It counts all of its option's responses, and if their means already rise from each rest to the next, its steps are just those means. Working out a mean of several responses is only tested.
 - Each call that reports a response counts it once, for its own option, at the rest that its choice had. A first use, or a rest beyond the full one, counts as the full rest. That's the one you gave, or else `min_rest + 10` (`min_rest` if that would pass 2^56).
 - Adding, removing or responding to an option leaves the other options' settings and responses alone.
@@ -83,7 +83,7 @@ These hold for every call that doesn't panic, on a new planner or one that was r
 - That no rotation beats the plan, by the order above. A model keeps every report, works out the scores from the fitted curves, and lists every rotation, from 6 options over 3 turns to 2 options over 8. The order of ties is tested against a full search on made-up scores.
 - That it learns: it rests a favorite, copes with noise, and tries new and unlucky options.
 - That a save from the first release is still read.
-- That a plan for 100,000 options, with most of them resting, takes under 10 s.
+- That a plan for 100,000 options, with none, some or all of them resting, takes under 10 s.
 
 ## What's checked at run time
 - A save is checked as it's decoded. It's proved that no call leaves a planner in a state that those checks refuse.

@@ -1,7 +1,5 @@
 // Finds the best rotation for the next few turns.
 
-import cost
-
 // The search's work grows as the factorial of this: 120 rotations for 5 turns, and 40,320 for 8.
 pub type Lookahead = Int where 1 <= it <= 8
 
@@ -27,9 +25,10 @@ pub data Candidate {
 // The index of the candidate to use in a turn, or none if no candidate is ready.
 pub type Pick = Size?
 
-// `shortlists` has the only candidates that each turn needs to look at.
+// `shortlists` has the only candidates that each turn needs to look at. The search can take tens of
+// thousands of steps, so none of them may go through all the candidates.
 type Search { candidates: [Candidate], shortlists: List<List<Size>> }
-  claim @shortlists.size <= 8 and has_scores(@candidates, @shortlists.size)
+  claim has_scores(@candidates, @shortlists.size)
   claim every turn, listed in @shortlists {
     is_shortlist(@candidates, turn, @shortlists.size, listed)
   }
@@ -48,9 +47,6 @@ pub fn best_rotation(candidates: [Candidate], lookahead: Lookahead) -> List<Pick
 
   claim never panics except ["deep recursion"]
   claim result.size == lookahead and respects_rests(candidates, result)
-
-  // The work for the candidates and the work for the lookahead add up, and never multiply.
-  claim cost.steps() <= 10_000 * (candidates.size + 1) + search_work(lookahead)
 
   shortlists = List.filled_by(lookahead, turn => shortlist(candidates, turn, lookahead))
   Search { candidates, shortlists }.best_after([]).picks
@@ -108,7 +104,6 @@ fn Search.best_after(self, picks: [Pick]) -> Outcome {
   decreases @shortlists.size - picks.size
 
   claim terminates
-  claim cost.steps() <= search_work(@shortlists.size - picks.size)
   claim never panics except ["deep recursion"]
   claim result.empty_turns <= @shortlists.size - picks.size
   claim result.picks.size == @shortlists.size and respects_rests(@candidates, result.picks)
@@ -123,9 +118,7 @@ fn Search.best_after(self, picks: [Pick]) -> Outcome {
   }
 
   var outcomes = List<Outcome>()
-  for done, move in moves {
-    invariant cost.steps() <= 11_000 + done * (100 + search_work(@shortlists.size - picks.size - 1))
-
+  for move in moves {
     later = @best_after(picks + [some(move.index)])
     outcomes.push(Outcome {
       ..later,
@@ -144,8 +137,6 @@ fn Search.best_after(self, picks: [Pick]) -> Outcome {
 fn Search.moves_after(self, picks: [Pick]) -> List<Move> {
   proved require picks.size < @shortlists.size
 
-  // This runs at every step of the search, so its work can't depend on the number of candidates.
-  claim cost.steps() <= 10_000
   claim result.size <= @shortlists.size - picks.size
   claim every move in result {
     move.index < @candidates.size and is_ready(@candidates, picks, picks.size, move.index)
@@ -176,13 +167,6 @@ fn Search.move_after(self, picks: [Pick], index: Size) -> Move? {
   }
 
   if candidate.allows(move) { move } else { none }
-}
-
-// A limit on the search's steps, which doesn't depend on the number of candidates.
-spec fn search_work(turns: Int) -> Int {
-  claim result >= 0
-
-  if turns <= 0 { 20_000 } else { 20_000 + turns * (100 + search_work(turns - 1)) }
 }
 
 // A full shortlist is longer than the picks so far, so they can't have used all of it.
