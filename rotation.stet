@@ -89,7 +89,7 @@ pub fn Planner.add_option(edit self, name: Str, min_rest: Size = 0, full_rest: S
   claim if succeeds {
     @options[name].responses.by_rest.is_empty()
       and @options[name].full_rest
-        == (full_rest else if min_rest + 10 <= (1 << 56) { min_rest + 10 } else { min_rest })
+        == (full_rest else if min_rest + 100 <= (1 << 56) { min_rest + 100 } else { min_rest })
   }
 
   claim every other: Text {

@@ -24,3 +24,35 @@ fn mean_reward(songs: Size, recovery: Size, turns: Size) -> F64 {
 test "50 songs that need 30 turns to recover earn more than they would in order" {
   expect mean_reward(songs: 50, recovery: 30, turns: 3000) > 7.45
 }
+
+fn mean_reward_in_order(songs: Size, recovery: Size, turns: Size) -> F64 {
+  rewards = List.filled_by(turns, turn => {
+    reward_of(turn % songs, if turn < songs { none } else { songs - 1 }, recovery)
+  })
+
+  rewards.sum() / F64(turns)
+}
+
+test "a playlist with songs to spare earns more than it would in order" {
+  (songs, recovery) = each((10, 5), (25, 12), (40, 20), (90, 45), (150, 60))
+  expect mean_reward(songs, recovery, turns: 1500)
+    > mean_reward_in_order(songs, recovery, turns: 1500)
+}
+
+type ExtraRest = Int where 0 <= it <= 100
+
+test "any recovery within 100 turns of the minimum rest is learned" (
+  min_rest: u8,
+  extras: List<ExtraRest>,
+) {
+  var planner = Planner()
+  planner.add_option("song", min_rest)
+  rests = extras.map(extra => Int(min_rest) + extra)
+  planner.record_choice("ann", "song")
+  for rest in rests {
+    for _ in 0..rest { planner.skip_turn("ann") }
+    planner.record("ann", "song", F64(rest))
+  }
+
+  for rest in rests { expect planner.curve("song")?.reward_at(rest) == F64(rest) }
+}
