@@ -4,7 +4,6 @@
 - **Is rest counted in turns or by the clock?** The spec speaks of "time since its last use", but also of "turns" and "rest counts". Here it's the audience's own turns. A caller who wants days takes or skips one turn a day.
 - **Does each audience have its own curves?** The spec asks for a curve "for every option", and keeps only rest counts apart. So all audiences teach one curve for each option. Audiences with different tastes need a planner each.
 - **What if the user reports a choice that came before its minimum rest?** It's recorded, since it happened. Refusing it would leave the option looking rested, and the planner would choose it again too soon.
-- **Should recovery be learned beyond 10 turns by default?** The spec sets no limit on a curve. Here it's flat from `full_rest`, which defaults to `min_rest + 10`, so a playlist that recovers more slowly is worn out unless the caller says so. A default of `min_rest + 100` cured that in simulations, and cost about 1% where 10 was right. It would keep up to ten times as many steps for each option.
 - **Should a wild reward, or a removed option's rewards, ever stop counting toward exploration?** Here they count for good. Forgetting a removed option's would take a spread for each option, which old saves don't have.
 - **Should a save that lacks an option's `responses` be refused?** Here that option is read as having none, so its curve is lost silently. No planner writes such a save. Refusing it takes a new version of the saved format, or a checksum, which would catch other damage too.
 - **Should a receipt that's reported twice count once?** Here it counts twice, so a caller who retries has to keep track. Catching it would mean keeping every open receipt in the planner.

@@ -37,7 +37,7 @@ All audiences teach the same curves. If their tastes differ, give each its own p
 | Call | What it does |
 |-|-|
 | `Planner(lookahead: 5, exploration: 0.5)` | Plans 1 to 8 turns ahead. More `exploration` tries doubtful options and rests more often, and 0 trusts the curves as they are. |
-| `add_option(name, min_rest: 0, full_rest: none)` | Adds an option. After `full_rest` turns it counts as fully recovered. That's `min_rest + 10` unless you say. No recovery beyond it is ever learned, so if in doubt, give a longer one. |
+| `add_option(name, min_rest: 0, full_rest: none)` | Adds an option. After `full_rest` turns it counts as fully recovered. That's `min_rest + 100` unless you say. Recovery beyond the full rest is never learned, so give a longer one if the option may still be recovering by then. An option in a save keeps the one that it has. |
 | `remove_option(name)` | Removes an option and its curve. Each call goes through all the options. |
 | `plan(audience)` | Returns `next`, and the `rotation` that it begins. Each is `:use(name)` or `:none_ready`. It changes nothing, so report what you do, and plan again each turn. |
 | `record(audience, option, reward)` | Reports a choice and its response. The reward can be in any unit, from -1e100 to 1e100. |
@@ -60,7 +60,7 @@ It uses no clock and no randomness.
 The plan is the best for the turns that it covers, which isn't always the best in the long run. Faint signals take a while: in simulations with clicks on about 1 turn in 20, it took thousands of turns to beat taking the options in order.
 
 Two mistakes can leave it no better than taking the options in order, or worse:
-- **A `full_rest` that's too short wears out the favorites.** For 50 songs that need 30 turns to recover, the default earned 4.4 a turn, where playing them in order earned 7.5. A `full_rest` of 30 or of 100 earned 7.9.
+- **A `full_rest` that's too short wears out the favorites.** For 50 songs that need 30 turns to recover, a `full_rest` of 10 earned 4.8 a turn, where playing them in order earned 7.45, and the default earned 8.5.
 - **One wild reward makes it explore everything.** After a reward of 1,000,000 among ratings of 1 to 10, it was still choosing evenly 5,000 turns later. Removing that option doesn't undo this, so check rewards before you report them.
 
 A plan for 1,000 options took under 1 ms, or 10 ms with a lookahead of 8. For 100,000 options it took under 0.1 s, even with most of them resting. A report took under 1 µs. Removing 40,000 options one by one took over 3 s.
@@ -72,7 +72,7 @@ These hold for every call that doesn't panic, on a new planner or one that was r
 - Planning ends, with a choice for each turn of the lookahead that you set. No index or number in its search goes out of range. That isn't proved of the fitting and scoring that come before the search.
 - However many options there are, the search tries no more of them in a turn than there are turns left to plan. How long that takes is only tested.
 - A fitted curve never falls as rest grows, whether you read it by `reward_at` or by `steps`. It counts all of its option's responses, and if their means already rise from each rest to the next, its steps are just those means. Working out a mean of several responses is only tested.
-- Each call that reports a response counts it once, for its own option, at the rest that its choice had. A first use, or a rest beyond the full one, counts as the full rest. That's the one you gave, or else `min_rest + 10` (`min_rest` if that would pass 2^56).
+- Each call that reports a response counts it once, for its own option, at the rest that its choice had. A first use, or a rest beyond the full one, counts as the full rest. That's the one you gave, or else `min_rest + 100` (`min_rest` if that would pass 2^56).
 - Adding, removing or responding to an option leaves the other options' settings and responses alone.
 - A reported choice sets that option's rest to 0, and adds one to the audience's other rests. A skipped turn adds one to them all. Neither changes another audience's rests, and no other call changes anyone's.
 - A report is refused exactly when its option is unknown or its reward is out of range. A report, an addition or a removal that's refused changes nothing.
@@ -81,7 +81,7 @@ These hold for every call that doesn't panic, on a new planner or one that was r
 ## What's only tested
 - That a curve is the closest fit, against the textbook formula, and that each step is the mean of its responses.
 - That no rotation beats the plan, by the order above. A model keeps every report, works out the scores from the fitted curves, and lists every rotation, from 6 options over 3 turns to 2 options over 8. The order of ties is tested against a full search on made-up scores.
-- That it learns: it rests a favorite, copes with noise, and tries new and unlucky options.
+- That it learns: it rests a favorite, copes with noise, and tries new and unlucky options. With the default settings, it beats playing in order on six playlists that have songs to spare.
 - That a save from the first release is still read.
 - That a plan for 100,000 options, with none, some or all of them resting, takes under 10 s.
 

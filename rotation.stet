@@ -45,7 +45,7 @@ Problem is Shown {
 }
 
 // How many turns past its minimum rest an option keeps recovering, unless the caller says.
-const default_recovery = 10
+const default_recovery = 100
 
 type Option { min_rest: Size, full_rest: Size, responses: Responses = Responses() }
   claim every step in @responses.by_rest { step.rest <= @full_rest }

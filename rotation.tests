@@ -41,11 +41,32 @@ test "a first use and any rest past the full one count as the full rest" {
   expect planner.curve("soup")?.steps == [Step { rest: 2, reward: 3.0, responses: 2 }]
 }
 
-test "the full rest is ten turns past the minimum unless it's given" {
-  (min_rest, full_rest) = each((0, 10), (4, 14), (1 << 56, 1 << 56))
+test "the full rest is 100 turns past the minimum unless it's given" {
+  longest = 1 << 56
+  (min_rest, full_rest) = each(
+    (0, 100),
+    (4, 104),
+    (longest - 100, longest),
+    (longest - 99, longest - 99),
+    (longest, longest),
+  )
   var planner = planner_with([("soup", min_rest)])
   planner.record("ann", "soup", 2.0)
   expect planner.curve("soup")?.steps == [Step { rest: full_rest, reward: 2.0, responses: 1 }]
+}
+
+test "by default, rests of 20 and 60 turns and a first use are told apart" {
+  var planner = planner_with([("a", 2)])
+  for (rest, reward) in [(0, 9.0), (20, 2.0), (60, 7.0)] {
+    for _ in 0..rest { planner.skip_turn("ann") }
+    planner.record("ann", "a", reward)
+  }
+
+  expect planner.curve("a")?.steps == [
+    Step { rest: 20, reward: 2.0, responses: 1 },
+    Step { rest: 60, reward: 7.0, responses: 1 },
+    Step { rest: 102, reward: 9.0, responses: 1 },
+  ]
 }
 
 test "an option whose full rest is within its minimum is fully recovered whenever it's ready" {
@@ -310,7 +331,7 @@ test "a damaged save is refused" {
   for reward in [5.0, 3.0] { planner.record("ann", "soup", reward) }
   (good, bad) = each(
     (`"turns":2`, `"turns":1`),
-    (`"rest":0`, `"rest":11`),
+    (`"rest":0`, `"rest":101`),
     (`"responses":1`, `"responses":4`),
     (`"reward":5`, `"reward":"NaN"`),
     (`"squares":2`, `"squares":-2`),
@@ -329,10 +350,25 @@ const first_save = `{"options":{"soup":{"min_rest":1,"full_rest":3,"responses":{
 test "a save from the first release is still read" {
   var planner = Planner()
   planner.add_option("soup", min_rest: 1, full_rest: 3)
-  planner.add_option("stew", min_rest: 2)
+  planner.add_option("stew", min_rest: 2, full_rest: 12)
   planner.record("ann", "soup", 2.0)
   planner.record("ann", "stew", 3.0)
   expect json.decode<Planner>(first_save) == planner
+}
+
+// Written when the default full rest was 10 past the minimum, after rewards of 9, 2 and 7.
+const short_default_save = `{"options":{"a":{"min_rest":2,"full_rest":12,"responses":{"by_rest":[{"rest":12,"reward":6,"responses":3}],"count":3}}},`
+  + `"audiences":{"ann":{"turns":83,"last_used":{"a":82}}},`
+  + `"spread":{"count":3,"mean":6,"squares":26},"lookahead":5,"exploration":0.5}`
+
+test "an option in an old save keeps its full rest" {
+  var planner = json.decode<Planner>(short_default_save)
+  expect planner.curve("a")?.steps == [Step { rest: 12, reward: 6.0, responses: 3 }]
+  expect planner.rest("ann", "a") == 0
+
+  for _ in 0..50 { planner.skip_turn("ann") }
+  planner.record("ann", "a", 10.0)
+  expect planner.curve("a")?.steps == [Step { rest: 12, reward: 7.0, responses: 4 }]
 }
 
 test "a save whose parts disagree is refused" {
