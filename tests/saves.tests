@@ -17,3 +17,51 @@ test "a save that lacks an option's responses is refused" {
   damaged = without(json.encode(planner), ["options", "a", "responses"])
   expect json.decode<Planner>(damaged) fails json.Error { .. }
 }
+
+// Lists the path of every field of every record in a save. An entry of a Map isn't a field, since a
+// save with one entry fewer is just another planner's.
+fn fields_in(tree: json.Tree, path: [Text]) -> List<List<Text>> {
+  is_map = ["options", "audiences", "last_used"].any(name => path.last() == name)
+  var found = List<List<Text>>()
+  if tree is :object(members) {
+    for at, name in members.names {
+      if not is_map { found.push(path + [name]) }
+      found.append(fields_in(members.values[at], path + [name]))
+    }
+  } else if tree is :list(items) {
+    for at, item in items { found.append(fields_in(item, path + ["{at}"])) }
+  }
+
+  found
+}
+
+fn expect_every_field_needed(planner: Planner) {
+  save = json.encode(planner)
+  needless = fields_in(json.parse(save).tree(), []).filter(path => {
+    json.try_decode<Planner>(without(save, path.map(name => name[..]))) is not none
+  })
+
+  expect needless == []
+}
+
+type Dish = soup | stew | pie
+
+// An old save may lack responses, as this one does for the pie.
+const old_save = `{"options":{"soup":{"min_rest":1,"full_rest":3,"responses":{"by_rest":[{"rest":3,"reward":2,"responses":1}],"count":1}},`
+  + `"pie":{"min_rest":2,"full_rest":12}},`
+  + `"audiences":{"ann":{"turns":2,"last_used":{"soup":0,"pie":1}}},`
+  + `"spread":{"count":2,"mean":2.5,"squares":0.5},"lookahead":5,"exploration":0.5}`
+
+test "no field can be left out of a save, even of a planner that came from an old one" (
+  is_from_old_save: Bool,
+  reports: [(Dish, i8?); 4],
+) {
+  var planner = if is_from_old_save { json.decode<Planner>(old_save) } else { Planner() }
+  for (dish, response) in reports {
+    if planner.min_rest(dish.name) is none { planner.add_option(dish.name) }
+    receipt = planner.record_choice("ann", dish.name)
+    if response is some(reward) { planner.record_response(receipt, F64(reward)) }
+  }
+
+  expect_every_field_needed(planner)
+}
