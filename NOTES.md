@@ -5,7 +5,6 @@
 - **Does each audience have its own curves?** The spec asks for a curve "for every option", and keeps only rest counts apart. So all audiences teach one curve for each option. Audiences with different tastes need a planner each.
 - **What if the user reports a choice that came before its minimum rest?** It's recorded, since it happened. Refusing it would leave the option looking rested, and the planner would choose it again too soon.
 - **Should a wild reward, or a removed option's rewards, ever stop counting toward exploration?** Here they count for good. Forgetting a removed option's would take a spread for each option, which old saves don't have.
-- **Should a save that lacks an option's `responses` be refused?** Here that option is read as having none, so its curve is lost silently. No planner writes such a save. Refusing it takes a new version of the saved format, or a checksum, which would catch other damage too.
 - **Should a receipt that's reported twice count once?** Here it counts twice, so a caller who retries has to keep track. Catching it would mean keeping every open receipt in the planner.
 - **Do callers remove options by the thousand?** Each removal goes through all the options, to keep their order for ties. A call that removes many at once would avoid that.
 
@@ -16,7 +15,7 @@
 4. One audience's choices never change another audience's rest counts.
 5. A report that's refused changes nothing.
 6. A favorite is saved for later when that earns more over the turns that are planned.
-7. Every save that a planner writes is read back the same. One is refused if it has responses beyond an option's full rest, or more responses than its spread of rewards has counted.
+7. Every save that a planner writes is read back the same, and every old one opens with the same options, order, settings, curves and rests. A new one is refused if an option's responses have been left out. Any is refused if it has responses beyond an option's full rest, or more responses than its spread of rewards has counted.
 8. A step of the search takes no longer for more options, however many are resting.
 
 ## Other rules that a user would notice

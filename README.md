@@ -47,7 +47,9 @@ All audiences teach the same curves. If their tastes differ, give each its own p
 | `rest(audience, option)`, `min_rest(option)` | Return the rest so far (none if it was never used), and the minimum (none for an unknown option). |
 | `curve(option)` | Returns the fitted curve, or none before any response. Read it with `reward_at(rest)` or `steps`. |
 
-A report, an addition, a removal or `curve` fails with a `Problem` for an unknown option, a duplicate one or a bad reward. To keep a planner or a receipt between runs, use `json.encode(planner)` and `json.decode<Planner>(text)`. Decoding refuses a number that's out of range, responses beyond an option's full rest, and counts that don't add up. A save has no checksum, so other damage, such as a changed reward or an option whose responses are missing, goes unnoticed.
+A report, an addition, a removal or `curve` fails with a `Problem` for an unknown option, a duplicate one or a bad reward. To keep a planner or a receipt between runs, use `json.encode(planner)` and `json.decode<Planner>(text)`. Decoding refuses an option whose responses are missing, a number that's out of range, responses beyond an option's full rest, and counts that don't add up. A save has no checksum, so other damage, such as a changed reward, goes unnoticed.
+
+An old save, whose options have no `stet_version`, still opens. If it lacks an option's responses, that option has no curve.
 
 ## How it decides
 Each curve is the closest fit to the responses that never falls (isotonic regression). For planning, a rest with few responses gets a bonus, which shrinks as more come in. An option with no responses is assumed to recover from the worst of the others' scores to the best. Of the rotations that keep the minimum rests, the planner picks by these, in order:
@@ -82,7 +84,7 @@ These hold for every call that doesn't panic, on a new planner or one that was r
 - That a curve is the closest fit, against the textbook formula, and that each step is the mean of its responses.
 - That no rotation beats the plan, by the order above. A model keeps every report, works out the scores from the fitted curves, and lists every rotation, from 6 options over 3 turns to 2 options over 8. The order of ties is tested against a full search on made-up scores.
 - That it learns: it rests a favorite, copes with noise, and tries new and unlucky options. With the default settings, it beats playing in order on six playlists that have songs to spare.
-- That a save from the first release is still read.
+- That an old save is still read, and that a new one is refused if a field has been left out.
 - That a plan for 100,000 options, with none, some or all of them resting, takes under 10 s.
 
 ## What's checked at run time

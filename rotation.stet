@@ -47,10 +47,23 @@ Problem is Shown {
 // How many turns past its minimum rest an option keeps recovering, unless the caller says.
 const default_recovery = 100
 
-type Option { min_rest: Size, full_rest: Size, responses: Responses = Responses() }
+// `responses` has no default, since a save that lacked them would then lose a curve without a word.
+type Option { min_rest: Size, full_rest: Size, responses: Responses }
   claim every step in @responses.by_rest { step.rest <= @full_rest }
 
-pub Option is Json
+pub Option is Json {
+  version = 2
+
+  fn upgrade(take old: OptionV1) -> Option {
+    Option { min_rest: old.min_rest, full_rest: old.full_rest, responses: old.responses }
+  }
+}
+
+// An option as an old save has it.
+type OptionV1 { min_rest: Size, full_rest: Size, responses: Responses = Responses() }
+  claim every step in @responses.by_rest { step.rest <= @full_rest }
+
+pub OptionV1 is Json
 
 pub type Planner {
   options: Map<Text, Option>,
@@ -102,7 +115,11 @@ pub fn Planner.add_option(edit self, name: Str, min_rest: Size = 0, full_rest: S
 
   // No rest can be longer than a Size holds, so a minimum that's near that is already a full rest.
   default_full_rest = Size.of(min_rest + default_recovery) else min_rest
-  @options[name] = Option { min_rest, full_rest: full_rest else default_full_rest }
+  @options[name] = Option {
+    min_rest,
+    full_rest: full_rest else default_full_rest,
+    responses: Responses(),
+  }
 }
 
 // Removes an option and its curve. Its rests are still counted, so if it's added again, it isn't

@@ -41,7 +41,8 @@ fn expect_every_field_needed(planner: Planner) {
     json.try_decode<Planner>(without(save, path.map(name => name[..]))) is not none
   })
 
-  expect needless == []
+  // Without its version, an option is a whole one of the old format.
+  expect needless.filter(path => path.last() != "stet_version") == []
 }
 
 type Dish = soup | stew | pie
@@ -51,6 +52,11 @@ const old_save = `{"options":{"soup":{"min_rest":1,"full_rest":3,"responses":{"b
   + `"pie":{"min_rest":2,"full_rest":12}},`
   + `"audiences":{"ann":{"turns":2,"last_used":{"soup":0,"pie":1}}},`
   + `"spread":{"count":2,"mean":2.5,"squares":0.5},"lookahead":5,"exploration":0.5}`
+
+test "an option that lacks its responses in an old save has no curve" {
+  planner = json.decode<Planner>(old_save)
+  expect planner.curve("pie") is none and planner.curve("soup")?.reward_at(3) == 2.0
+}
 
 test "no field can be left out of a save, even of a planner that came from an old one" (
   is_from_old_save: Bool,
