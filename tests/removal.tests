@@ -1,0 +1,57 @@
+// Removes an option whose rewards were wrong, and carries on.
+import json
+import rotation { Choice, Plan, Planner }
+
+// Bob has cake, which is then removed. His response may never come.
+fn planner_after_cake(response: F64?, is_saved_first: Bool = false) -> Planner {
+  var planner = Planner()
+  for dish in ["pizza", "salad", "soup", "cake"] { planner.add_option(dish) }
+  if response is some(reward) {
+    planner.record("bob", "cake", reward)
+  } else {
+    planner.record_choice("bob", "cake")
+  }
+
+  if is_saved_first { planner = json.decode<Planner>(json.encode(planner)) }
+  planner.remove_option("cake")
+  planner
+}
+
+const ratings: Map<Text, F64> = Map.of_pairs([("pizza", 9.0), ("salad", 5.0), ("soup", 2.0)])
+
+// Returns the plans that Ann follows for 1,000 turns.
+fn anns_plans(take planner: Planner) -> List<Plan> {
+  var plans = List<Plan>()
+  for _ in 0..1000 {
+    plan = planner.plan("ann")
+    :use(dish) = plan.next else panic("no dish has a minimum rest")
+    planner.record("ann", dish, ratings[dish])
+    plans.push(plan)
+  }
+
+  plans
+}
+
+test "the favorite is served once a dish with a wild reward has been removed" {
+  expect anns_plans(planner_after_cake(1e6)).count(plan => plan.next == :use("pizza")) >= 990
+}
+
+test "the plans are the same whatever the removed dish's reward was, and after a save" {
+  responses: List<F64?> = [1e100, -1e100, none]
+  planner = planner_after_cake(each(responses), is_saved_first: each(false, true))
+  expect anns_plans(planner) == anns_plans(planner_after_cake(1e6))
+}
+
+test "a dish that's removed and added again has no curve, but still has to rest" {
+  var planner = Planner()
+  planner.add_option("pizza")
+  planner.add_option("cake", min_rest: 3)
+  planner.record("bob", "cake", 1e6)
+  planner.record("bob", "pizza", 9.0)
+  planner.remove_option("cake")
+  planner.add_option("cake", min_rest: 3)
+
+  expect planner.curve("cake") is none and planner.rest("bob", "cake") == 1
+  expect planner.curve("pizza")?.steps.map(step => step.reward) == [9.0]
+  expect planner.plan("bob").rotation[..2].all(choice => choice == :use("pizza"))
+}
