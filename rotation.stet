@@ -6,6 +6,8 @@
 
 pub module
 
+part forgetting
+
 import json { Json }
 import ./audience { Audience, is_one_turn_later }
 import ./curve { Responses }

@@ -1,6 +1,6 @@
 // Removes an option whose rewards were wrong, and carries on.
 import json
-import rotation { Choice, Plan, Planner }
+import rotation { Plan, Planner, Problem, Reward }
 
 // Bob has cake, which is then removed. His response may never come.
 fn planner_after_cake(response: F64?, is_saved_first: Bool = false) -> Planner {
@@ -54,4 +54,51 @@ test "a dish that's removed and added again has no curve, but still has to rest"
   expect planner.curve("cake") is none and planner.rest("bob", "cake") == 1
   expect planner.curve("pizza")?.steps.map(step => step.reward) == [9.0]
   expect planner.plan("bob").rotation[..2].all(choice => choice == :use("pizza"))
+}
+
+type Dish = cake | pizza | salad
+type Diner = ann | bob
+type ShortRest = Int where 0 <= it <= 3
+
+type Event =
+  | add(Dish, ShortRest, ShortRest)
+  | remove(Dish)
+  | serve(Diner, Dish, Reward)
+  | skip(Diner)
+  | save
+
+// An event that the planner refuses is passed over. `unheard` is a dish whose responses never come.
+fn apply(edit planner: Planner, event: Event, unheard: Dish? = none) {
+  {
+    match event {
+      :add(dish, min_rest, full_rest) => planner.add_option(dish.name, min_rest, Size(full_rest))
+      :remove(dish) => planner.remove_option(dish.name)
+      :serve(diner, dish, _) if dish == unheard => _ = planner.record_choice(diner.name, dish.name)
+      :serve(diner, dish, reward) => planner.record(diner.name, dish.name, reward)
+      :skip(diner) => planner.skip_turn(diner.name)
+      :save => planner = json.decode<Planner>(json.encode(planner))
+    }
+  } catch Problem(_) {}
+}
+
+test "after a removal, every plan is as if that option had had no responses" (
+  removed: Dish,
+  before: List<Event>,
+  after: List<Event>,
+) {
+  var told = Planner()
+  for dish in Dish.all { told.add_option(dish.name) }
+  var untold = copy told
+  for event in before + [:remove(removed)] {
+    apply(edit told, event)
+    apply(edit untold, event, unheard: removed)
+  }
+
+  for event in after {
+    for diner in Diner.all { expect told.plan(diner.name) == untold.plan(diner.name) }
+    apply(edit told, event)
+    apply(edit untold, event)
+  }
+
+  expect json.encode(told) == json.encode(untold)
 }

@@ -1,0 +1,117 @@
+// Proves that a removed option's rewards leave no trace. Users can't call anything here.
+
+part of rotation
+
+// The calls that change a planner. `record` is a choice and then a response.
+internal type Call =
+  | add_option(Text, Size, Size?)
+  | remove_option(Text)
+  | record_choice(Text, Text)
+  | record_response(Receipt, F64)
+  | skip_turn(Text)
+
+// Two planners get the same calls, except that one is never told an option's responses. Once that
+// option is removed, nothing is left to tell them apart, so all their later plans are the same.
+internal fn removal_forgets_rewards(
+  edit told: Planner,
+  edit untold: Planner,
+  option: Str,
+  calls: [Call],
+) {
+  proved require identical(told, untold)
+
+  claim are_same(told, untold)
+
+  for call in calls {
+    invariant agree_apart_from(told, untold, option)
+
+    call_both(edit told, edit untold, option, call)
+  }
+
+  remove_from_both(edit told, edit untold, option, option)
+}
+
+// A call that's refused is passed over.
+fn call_both(edit told: Planner, edit untold: Planner, option: Str, call: Call) {
+  proved require agree_apart_from(told, untold, option)
+
+  claim agree_apart_from(told, untold, option)
+
+  match call {
+    :add_option(name, min_rest, full_rest) => {
+      told.add_option(name, min_rest, full_rest) catch _ {}
+      untold.add_option(name, min_rest, full_rest) catch _ {}
+    }
+    :remove_option(name) => remove_from_both(edit told, edit untold, option, name)
+    :record_choice(audience, name) => {
+      _ = told.record_choice(audience, name) catch _ {}
+      _ = untold.record_choice(audience, name) catch _ {}
+    }
+    :record_response(receipt, reward) => respond(edit told, edit untold, option, receipt, reward)
+    :skip_turn(audience) => {
+      told.skip_turn(audience)
+      untold.skip_turn(audience)
+    }
+  }
+}
+
+fn respond(edit told: Planner, edit untold: Planner, option: Str, receipt: Receipt, reward: F64) {
+  proved require agree_apart_from(told, untold, option)
+
+  claim agree_apart_from(told, untold, option)
+
+  told.record_response(receipt, reward) catch _ {}
+  if receipt.option == option { return }
+  prove identical((old told).options.get(receipt.option), untold.options.get(receipt.option))
+  untold.record_response(receipt, reward) catch _ {}
+  prove identical(told.options.get(receipt.option), untold.options.get(receipt.option))
+}
+
+fn remove_from_both(edit told: Planner, edit untold: Planner, option: Str, name: Str) {
+  proved require agree_apart_from(told, untold, option)
+
+  claim agree_apart_from(told, untold, option)
+  claim if name == option { are_same(told, untold) }
+
+  proof removal_keeps_agreement(
+    told.options.entry_list(),
+    untold.options.entry_list(),
+    option,
+    name,
+  )
+  told.remove_option(name) catch _ {}
+  untold.remove_option(name) catch _ {}
+}
+
+spec fn are_same(a: Planner, b: Planner) -> Bool {
+  identical(a, Planner { ..b, options: a.options })
+    and identical(a.options.entry_list(), b.options.entry_list())
+}
+
+// Whether two planners are the same in everything but what they keep under one option's name.
+spec fn agree_apart_from(a: Planner, b: Planner, option: Str) -> Bool {
+  identical(a, Planner { ..b, options: a.options })
+    and entries_agree(a.options.entry_list(), b.options.entry_list(), option)
+}
+
+type Entry = MapEntry<Text, Option>
+
+spec fn entries_agree(a: [Entry], b: [Entry], option: Str) -> Bool {
+  a.size == b.size and every at in 0..a.size {
+    a[at].key == b[at].key and (a[at].key == option or identical(a[at].value, b[at].value))
+  }
+}
+
+proof fn removal_keeps_agreement(a: [Entry], b: [Entry], option: Str, name: Str) {
+  require entries_agree(a, b, option)
+
+  claim entries_agree(
+    a.filter(entry => entry.key != name),
+    b.filter(entry => entry.key != name),
+    option,
+  )
+
+  if a.size > 0 {
+    removal_keeps_agreement(a[..a.size - 1], b[..b.size - 1], option, name)
+  }
+}
