@@ -4,7 +4,6 @@
 - **Is rest counted in turns or by the clock?** The spec speaks of "time since its last use", but also of "turns" and "rest counts". Here it's the audience's own turns. A caller who wants days takes or skips one turn a day.
 - **Does each audience have its own curves?** The spec asks for a curve "for every option", and keeps only rest counts apart. So all audiences teach one curve for each option. Audiences with different tastes need a planner each.
 - **What if the user reports a choice that came before its minimum rest?** It's recorded, since it happened. Refusing it would leave the option looking rested, and the planner would choose it again too soon.
-- **Should a wild reward, or a removed option's rewards, ever stop counting toward exploration?** Here they count for good. Forgetting a removed option's would take a spread for each option, which old saves don't have.
 - **Should a receipt that's reported twice count once?** Here it counts twice, so a caller who retries has to keep track. Catching it would mean keeping every open receipt in the planner.
 - **Do callers remove options by the thousand?** Each removal goes through all the options, to keep their order for ties. A call that removes many at once would avoid that.
 
@@ -15,8 +14,10 @@
 4. One audience's choices never change another audience's rest counts.
 5. A report that's refused changes nothing.
 6. A favorite is saved for later when that earns more over the turns that are planned.
-7. Every save that a planner writes is read back the same, and every old one opens with the same options, order, settings, curves and rests. A new one is refused if an option's responses have been left out. Any is refused if it has responses beyond an option's full rest, or more responses than its spread of rewards has counted.
+7. Every save that a planner writes is read back the same, and every old one opens with the same options, order, settings, curves and rests. A new one is refused if an option's responses have been left out. Any is refused if it has responses beyond an option's full rest, or more responses than its spreads of rewards have counted.
 8. A step of the search takes no longer for more options, however many are resting.
+9. Once an option is removed, the rewards that were reported for it make no difference to any plan, however large they were. Rewards that came in an old save are the one exception.
+10. Removing an option changes no other option's curve, and nobody's rests.
 
 ## Other rules that a user would notice
 - A turn is never left empty while an option is ready, even if its reward is negative. The rotation with the fewest empty turns wins, and reward decides among those.
@@ -27,4 +28,4 @@
 - A `full_rest` that's no more than `min_rest` means that the option is fully recovered whenever it's ready.
 - Old responses count as much as new ones.
 - An audience exists from its first report or skipped turn, and is kept for good. Names are compared exactly.
-- A removed option's rests go on being counted, in case it's added again. A late response to it is refused unless it has been. Its earlier rewards still count in the spread of rewards, which sets the size of the bonus for exploration.
+- A late response to a removed option is refused, unless the option has been added again. Then it counts, even if its choice came before the removal.

@@ -38,7 +38,7 @@ All audiences teach the same curves. If their tastes differ, give each its own p
 |-|-|
 | `Planner(lookahead: 5, exploration: 0.5)` | Plans 1 to 8 turns ahead. More `exploration` tries doubtful options and rests more often, and 0 trusts the curves as they are. |
 | `add_option(name, min_rest: 0, full_rest: none)` | Adds an option. After `full_rest` turns it counts as fully recovered. That's `min_rest + 100` unless you say. Recovery beyond the full rest is never learned, so give a longer one if the option may still be recovering by then. An option in a save keeps the one that it has. |
-| `remove_option(name)` | Removes an option and its curve. Each call goes through all the options. |
+| `remove_option(name)` | Removes an option and forgets its rewards. Its rests are still counted. Each call goes through all the options. |
 | `plan(audience)` | Returns `next`, and the `rotation` that it begins. Each is `:use(name)` or `:none_ready`. It changes nothing, so report what you do, and plan again each turn. |
 | `record(audience, option, reward)` | Reports a choice and its response. The reward can be in any unit, from -1e100 to 1e100. |
 | `record_choice(audience, option)` | Reports a choice now, and returns a receipt for its response. |
@@ -49,7 +49,7 @@ All audiences teach the same curves. If their tastes differ, give each its own p
 
 A report, an addition, a removal or `curve` fails with a `Problem` for an unknown option, a duplicate one or a bad reward. To keep a planner or a receipt between runs, use `json.encode(planner)` and `json.decode<Planner>(text)`. Decoding refuses an option whose responses are missing, a number that's out of range, responses beyond an option's full rest, and counts that don't add up. A save has no checksum, so other damage, such as a changed reward, goes unnoticed.
 
-An old save, whose options have no `stet_version`, still opens. If it lacks an option's responses, that option has no curve.
+An old save, whose options have no `stet_version`, still opens. If it lacks an option's responses, that option has no curve. Its rewards count toward exploration as one lot, until any option that had some of them is removed, whether before the save or after. Then none of them counts toward exploration, though they stay in the other options' curves. So the cure for a wild reward, below, works on an old save too. Releases that wrote old saves can't read new ones.
 
 ## How it decides
 Each curve is the closest fit to the responses that never falls (isotonic regression). For planning, a rest with few responses gets a bonus, which shrinks as more come in. An option with no responses is assumed to recover from the worst of the others' scores to the best. Of the rotations that keep the minimum rests, the planner picks by these, in order:
@@ -63,7 +63,7 @@ The plan is the best for the turns that it covers, which isn't always the best i
 
 Two mistakes can leave it no better than taking the options in order, or worse:
 - **A `full_rest` that's too short wears out the favorites.** For 50 songs that need 30 turns to recover, a `full_rest` of 10 earned 4.8 a turn, where playing them in order earned 7.45, and the default earned 8.5.
-- **One wild reward makes it explore everything.** After a reward of 1,000,000 among ratings of 1 to 10, it was still choosing evenly 5,000 turns later. Removing that option doesn't undo this, so check rewards before you report them.
+- **One wild reward makes it explore everything.** It takes any reward in range at its word, so after 1,000,000 among ratings of 1 to 10, it chooses about evenly for thousands of turns. **The cure is to remove that option and add it again.** Every plan is then what it would be if that option's choices had had no responses. The other curves and everyone's rests are kept.
 
 A plan for 1,000 options took under 1 ms, or 10 ms with a lookahead of 8. For 100,000 options it took under 0.1 s, even with most of them resting. A report took under 1 µs. Removing 40,000 options one by one took over 3 s.
 
@@ -76,6 +76,7 @@ These hold for every call that doesn't panic, on a new planner or one that was r
 - A fitted curve never falls as rest grows, whether you read it by `reward_at` or by `steps`. It counts all of its option's responses, and if their means already rise from each rest to the next, its steps are just those means. Working out a mean of several responses is only tested.
 - Each call that reports a response counts it once, for its own option, at the rest that its choice had. A first use, or a rest beyond the full one, counts as the full rest. That's the one you gave, or else `min_rest + 100` (`min_rest` if that would pass 2^56).
 - Adding, removing or responding to an option leaves the other options' settings and responses alone.
+- Once an option is removed, the planner holds just what it would if that option's responses had never been reported, whatever calls came in between. That leaves out responses that came in a save, for which it's only tested, as is that the later plans are then equal.
 - A reported choice sets that option's rest to 0, and adds one to the audience's other rests. A skipped turn adds one to them all. Neither changes another audience's rests, and no other call changes anyone's.
 - A report is refused exactly when its option is unknown or its reward is out of range. A report, an addition or a removal that's refused changes nothing.
 - A saved planner or receipt reads back the same, with the options in the same order.
@@ -84,7 +85,8 @@ These hold for every call that doesn't panic, on a new planner or one that was r
 - That a curve is the closest fit, against the textbook formula, and that each step is the mean of its responses.
 - That no rotation beats the plan, by the order above. A model keeps every report, works out the scores from the fitted curves, and lists every rotation, from 6 options over 3 turns to 2 options over 8. The order of ties is tested against a full search on made-up scores.
 - That it learns: it rests a favorite, copes with noise, and tries new and unlucky options. With the default settings, it beats playing in order on six playlists that have songs to spare.
-- That an old save is still read, and that a new one is refused if a field has been left out.
+- That an old save is still read, and how its rewards count toward exploration.
+- That a new save is refused if an option's responses, or any other field that an old save has, are left out.
 - That a plan for 100,000 options, with none, some or all of them resting, takes under 10 s.
 
 ## What's checked at run time

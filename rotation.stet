@@ -50,8 +50,16 @@ Problem is Shown {
 const default_recovery = 100
 
 // `responses` has no default, since a save that lacked them would then lose a curve without a word.
-type Option { min_rest: Size, full_rest: Size, responses: Responses }
+type Option {
+  min_rest: Size,
+  full_rest: Size,
+  responses: Responses,
+  // Each option has its own, because a removed one's rewards couldn't be taken out of a total
+  // exactly. It leaves out those that came in an old save.
+  spread: Spread = Spread(),
+}
   claim every step in @responses.by_rest { step.rest <= @full_rest }
+  claim @spread.count <= @responses.count
 
 pub Option is Json {
   version = 2
@@ -70,18 +78,23 @@ pub OptionV1 is Json
 pub type Planner {
   options: Map<Text, Option>,
   audiences: Map<Text, Audience>,
-  spread: Spread,
+  // The rewards that came in an old save, which had one spread for all its options, even those that
+  // had been removed.
+  old_spread: Spread,
   lookahead: Lookahead,
   exploration: Exploration,
 }
-  // The spread also counts the responses of options that have been removed.
-  claim @options.values().sum(option => option.responses.count) <= @spread.count
+  claim @options.values().sum(option => option.responses.count - option.spread.count)
+    <= @old_spread.count
   claim every pub method except [record, record_choice, skip_turn] { keeps_rests(old self, self) }
   claim every pub method {
     @lookahead == old @lookahead and @exploration == old @exploration
   }
 
-pub Planner is Json { is_saved = true }
+pub Planner is Json {
+  is_saved = true
+  old_spread as "spread"
+}
 
 // `lookahead` is how many turns each plan covers. `exploration` is how keen the planner is to try
 // options and rests that it knows little about. At 0 it takes the fitted curves at their word.
@@ -92,7 +105,7 @@ pub fn Planner.new(lookahead: Lookahead = 5, exploration: Exploration = 0.5) -> 
     every option: Text { result.rest(audience, option) is none }
   }
 
-  Planner { options: Map(), audiences: Map(), spread: Spread(), lookahead, exploration }
+  Planner { options: Map(), audiences: Map(), old_spread: Spread(), lookahead, exploration }
 }
 
 // Adds an option for all audiences. It's never chosen until `min_rest` turns have passed since its
@@ -124,8 +137,8 @@ pub fn Planner.add_option(edit self, name: Str, min_rest: Size = 0, full_rest: S
   }
 }
 
-// Removes an option and its curve. Its rests are still counted, so if it's added again, it isn't
-// chosen too soon.
+// Removes an option and forgets its rewards. Its rests are still counted, so if it's added again,
+// it isn't chosen too soon.
 pub fn Planner.remove_option(edit self, name: Str) fails Problem {
   claim fails == not (old @options).has(name)
   claim if succeeds { @min_rest(name) is none } else { identical(self, old self) }
@@ -216,8 +229,7 @@ pub fn Planner.record_response(edit self, receipt: Receipt, reward: F64) fails P
 
   checked = Reward.of(reward) else fail :bad_reward(reward)
   edit option = @options.get(receipt.option) else fail :unknown_option(receipt.option)
-  option.responses.add(curve.counted_rest(receipt.rest, option.full_rest), checked)
-  @spread.add(checked)
+  option.learn(receipt.rest, checked)
 }
 
 // Lets one of an audience's turns pass with nothing chosen, so that every option rests.
@@ -258,7 +270,25 @@ pub proof fn saves_read_back(planner: Planner, receipt: Receipt) {
   claim json.try_decode<Receipt>(json.encode(receipt)) == receipt
 }
 
+fn Option.learn(edit self, rest: Size?, reward: Reward) {
+  @responses.add(curve.counted_rest(rest, @full_rest), reward)
+  @spread.add(reward)
+}
+
 fn Option.outlook(self, doubt: Doubt) -> Outlook { Outlook(@responses, @full_rest, doubt) }
+
+// Returns the spreads that count toward exploration. An old save's can't be divided among its
+// options, so it only counts while none of its rewards is for an option that has been removed.
+fn Planner.spreads(self) -> List<Spread> {
+  var spreads = List<Spread>(), old_rewards_kept = 0
+  for _, option in @options {
+    spreads.push(option.spread)
+    old_rewards_kept += option.responses.count - option.spread.count
+  }
+
+  if old_rewards_kept == @old_spread.count { spreads.push(@old_spread) }
+  spreads
+}
 
 // Describes each option to the search, as it stands for one audience.
 fn Planner.candidates(self, audience: Str) -> List<Candidate> {
@@ -268,7 +298,7 @@ fn Planner.candidates(self, audience: Str) -> List<Candidate> {
       and candidate.rest == @rest(audience, @options.key_at(index))
   }
 
-  doubt = @spread.doubt(@exploration)
+  doubt = Doubt(@spreads(), @exploration)
   outlooks = List.filled_by(@options.size, index => @options.value_at(index).outlook(doubt))
   range = outlook.range_of(outlooks)
   List.filled_by(@options.size, index => {

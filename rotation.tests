@@ -353,7 +353,37 @@ test "a save from the first release is still read" {
   planner.add_option("stew", min_rest: 2, full_rest: 12)
   planner.record("ann", "soup", 2.0)
   planner.record("ann", "stew", 3.0)
-  expect json.decode<Planner>(first_save) == planner
+
+  // All that differs is where the spread of the rewards is kept.
+  for reward in [2.0, 3.0] { planner.old_spread.add(reward) }
+  for name in planner.options.keys() { planner.options[name].spread = Spread() }
+  restored = json.decode<Planner>(first_save)
+  expect restored == planner and restored.options.keys() == ["soup", "stew"]
+}
+
+fn Planner.explores_by(self, rewards: [F64]) -> Bool {
+  var spread = Spread()
+  for reward in rewards { spread.add(reward) }
+  Doubt(@spreads(), 1.0) == Doubt([spread], 1.0)
+}
+
+test "an old save's rewards count toward exploration until an option that had some is removed" {
+  var planner = json.decode<Planner>(first_save)
+  expect planner.explores_by([2.0, 3.0])
+
+  planner.add_option("cake")
+  planner.record("bob", "cake", 1e6)
+  planner.record("ann", "soup", 2.5)
+  planner.remove_option("cake")
+  expect planner.explores_by([2.0, 3.0, 2.5])
+
+  planner.remove_option("stew")
+  expect planner.explores_by([2.5])
+
+  // New responses don't stand in for the old one that's gone.
+  planner.add_option("stew")
+  planner.record("ann", "stew", 4.5)
+  expect json.decode<Planner>(json.encode(planner)).explores_by([2.5, 4.5])
 }
 
 // Written when the default full rest was 10 past the minimum, after rewards of 9, 2 and 7.

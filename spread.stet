@@ -23,18 +23,29 @@ pub fn Spread.add(edit self, reward: Reward) {
 // `typical` reward had come in, if that helps, and then a share of `margin` is added.
 pub data Doubt { typical: F64, typical_weight: F64, margin: F64 }
 
-// Doubt grows slowly with the number of responses, so an option that was unlucky at first is tried
-// again in the end.
-pub fn Spread.doubt(self, exploration: F64) -> Doubt {
-  if @count == 0 {
+// Returns the doubt for the rewards of several spreads together. It grows slowly with their number,
+// so an option that was unlucky at first is tried again in the end.
+pub fn Doubt.new(spreads: [Spread], exploration: F64) -> Doubt {
+  // This is Chan's method, which does for whole spreads what Welford's does for one reward.
+  var count = 0.0, mean = 0.0, squares = 0.0
+  for spread in spreads {
+    if spread.count == 0 { continue }
+    share = F64(spread.count) / (count + F64(spread.count))
+    gap = spread.mean - mean
+    squares += spread.squares + gap * gap * share * count
+    mean += gap * share
+    count += F64(spread.count)
+  }
+
+  if count == 0.0 {
     return Doubt { typical: 0.0, typical_weight: 0.0, margin: 0.0 }
   }
 
-  growth = F64(@count).ln()
+  growth = count.ln()
   Doubt {
-    typical: @mean,
+    typical: mean,
     typical_weight: exploration * growth,
-    margin: exploration * (@squares / F64(@count) * growth).sqrt(),
+    margin: exploration * (squares / count * growth).sqrt(),
   }
 }
 

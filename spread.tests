@@ -1,7 +1,9 @@
 fn margin_of(rewards: [F64]) -> F64 {
-  var spread = Spread()
-  for reward in rewards { spread.add(reward) }
-  spread.doubt(1.0).margin
+  // The rewards are dealt out to some of the spreads, and the rest stay empty.
+  var spreads = List.filled(5, Spread())
+  used = each(1..=3)
+  for at, reward in rewards { spreads[1 + at % used].add(reward) }
+  Doubt(spreads, 1.0).margin
 }
 
 expect margin_of([]) == 0.0

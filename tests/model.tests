@@ -15,8 +15,6 @@ data Model {
   exploration: F64,
   options: List<Option> = [],
   histories: Map<Text, History> = Map.of_pairs([("ann", []), ("bob", [])]),
-  // Every reward, including those of options that have been removed.
-  rewards: List<F64> = [],
 }
 
 fn Option.rest(self, history: [Text]) -> Int? {
@@ -29,9 +27,10 @@ fn Option.counted_rest(self, history: [Text]) -> Int {
 
 // An estimate from some number of responses, with its bonus for exploration.
 fn Model.with_bonus(self, estimate: F64, responses: Int) -> F64 {
-  count = F64(@rewards.size)
-  mean = @rewards.sum() / count
-  variance = @rewards.sum(reward => (reward - mean).powi(2)) / count
+  rewards = @options.flat_map(option => option.responses.map(seen => seen.reward))
+  count = F64(rewards.size)
+  mean = rewards.sum() / count
+  variance = rewards.sum(reward => (reward - mean).powi(2)) / count
   evidence = F64(responses + 1)
   weight = @exploration * count.ln()
   blended = (estimate * evidence + mean * weight) / (evidence + weight)
@@ -151,7 +150,6 @@ fn Model.take_random_turn(edit self, edit planner: Planner, edit rng: random.Rng
     reward = F64(2 * rest + rng.between(-9, 5))
     planner.record(audience, option.name, reward)
     option.responses.push(Response { rest, reward })
-    @rewards.push(reward)
   }
 
   @histories[audience].push(option.name)

@@ -42,6 +42,24 @@ test "the plans are the same whatever the removed dish's reward was, and after a
   expect anns_plans(planner) == anns_plans(planner_after_cake(1e6))
 }
 
+// An old save of the planner just before the cake's removal.
+const spoiled_save =
+  `{"options":{"pizza":{"min_rest":0,"full_rest":10,"responses":{"by_rest":[],"count":0}},`
+    + `"salad":{"min_rest":0,"full_rest":10,"responses":{"by_rest":[],"count":0}},`
+    + `"soup":{"min_rest":0,"full_rest":10,"responses":{"by_rest":[],"count":0}},`
+    + `"cake":{"min_rest":0,"full_rest":10,"responses":{"by_rest":[{"rest":10,"reward":1000000,"responses":1}],"count":1}}},`
+    + `"audiences":{"bob":{"turns":1,"last_used":{"cake":0}}},`
+    + `"spread":{"count":1,"mean":1000000,"squares":0},"lookahead":5,"exploration":0.5}`
+
+test "an old save is cured too, whether the dish is removed before it or after" {
+  var save = json.parse(spoiled_save).tree()
+  was_removed = each(false, true)
+  if was_removed { _ = save.remove_at(["options", "cake"]) }
+  var planner = json.decode<Planner>(save.json())
+  if not was_removed { planner.remove_option("cake") }
+  expect anns_plans(planner).count(plan => plan.next == :use("pizza")) >= 990
+}
+
 test "a dish that's removed and added again has no curve, but still has to rest" {
   var planner = Planner()
   planner.add_option("pizza")

@@ -1,5 +1,5 @@
-// Reads saves that have had a part cut out.
-import json
+// Reads old saves, and saves that have had a part cut out.
+import json { Json }
 import rotation { Planner }
 
 // Returns a save without the member at a path. It's still valid JSON.
@@ -14,7 +14,13 @@ test "a save that lacks an option's responses is refused" {
   for name in ["a", "b"] { planner.add_option(name) }
   planner.record("ann", "a", 9.0)
   planner.record("ann", "b", 3.0)
-  damaged = without(json.encode(planner), ["options", "a", "responses"])
+  save = json.encode(planner)
+  damaged = each(
+    without(save, ["options", "a", "responses"]),
+    without(save, ["options", "a", "spread"]),
+    save.replace(`[{"rest":100,"reward":9,"responses":1}],"count":1`, `[],"count":0`),
+  )
+
   expect json.decode<Planner>(damaged) fails json.Error { .. }
 }
 
@@ -41,8 +47,8 @@ fn expect_every_field_needed(planner: Planner) {
     json.try_decode<Planner>(without(save, path.map(name => name[..]))) is not none
   })
 
-  // Without its version, an option is a whole one of the old format.
-  expect needless.filter(path => path.last() != "stet_version") == []
+  // An old save's options have neither of these, and neither holds any of a curve.
+  expect needless.filter(path => path is not ["options", _, "stet_version" | "spread"]) == []
 }
 
 type Dish = soup | stew | pie
@@ -70,4 +76,12 @@ test "no field can be left out of a save, even of a planner that came from an ol
   }
 
   expect_every_field_needed(planner)
+}
+
+// Stet records no versions inside a type that doesn't say `is_saved`.
+data Canteen is Json { planner: Planner }
+
+test "an old planner opens inside a caller's own record" {
+  save = without(old_save, ["options", "pie"])
+  expect json.decode<Canteen>("\{\"planner\":{save}}").planner == json.decode<Planner>(save)
 }
