@@ -1,11 +1,7 @@
 # Notes
 
 ## Open questions about the spec
-- **Is rest counted in turns or by the clock?** The spec speaks of "time since its last use", but also of "turns" and "rest counts". Here it's the audience's own turns. A caller who wants days takes or skips one turn a day.
-- **Does each audience have its own curves?** The spec asks for a curve "for every option", and keeps only rest counts apart. So all audiences teach one curve for each option. Audiences with different tastes need a planner each.
-- **What if the user reports a choice that came before its minimum rest?** It's recorded, since it happened. Refusing it would leave the option looking rested, and the planner would choose it again too soon.
-- **Should a receipt that's reported twice count once?** Here it counts twice, so a caller who retries has to keep track. Catching it would mean keeping every open receipt in the planner.
-- **Do callers remove options by the thousand?** Each removal goes through all the options, to keep their order for ties. A call that removes many at once would avoid that.
+None.
 
 ## Rules that must always hold
 1. No option is chosen before its minimum rest has passed, now or later in the planned rotation.
@@ -20,6 +16,11 @@
 10. Removing an option changes no other option's curve, and nobody's rests.
 
 ## Other rules that a user would notice
+- Rest is counted in the audience's own turns, and not by the clock. A caller who wants days takes or skips one turn a day.
+- All audiences teach one curve for each option.
+- A choice that came before its minimum rest is recorded, and its option's rest starts again.
+- A receipt that's reported twice counts twice.
+- A removal may go through all the options, since they're removed a few at a time.
 - A turn is never left empty while an option is ready, even if its reward is negative. The rotation with the fewest empty turns wins, and reward decides among those.
 - An option with no responses goes first for an audience that has never had it, unless saving it avoids an empty turn. Of several such newcomers, the one whose rotation earns most goes first. After that, until a response comes, it's assumed to recover from the worst of the other options' scores to the best.
 - Ties go to the option that scores more now, then the one that has rested longest, and then the one that was added first.

@@ -42,7 +42,7 @@ All audiences teach the same curves. If their tastes differ, give each its own p
 | `plan(audience)` | Returns `next`, and the `rotation` that it begins. Each is `:use(name)` or `:none_ready`. It changes nothing, so report what you do, and plan again each turn. |
 | `record(audience, option, reward)` | Reports a choice and its response. The reward can be in any unit, from -1e100 to 1e100. |
 | `record_choice(audience, option)` | Reports a choice now, and returns a receipt for its response. |
-| `record_response(receipt, reward)` | Reports that response later. Report each once, and report "no click" too, as 0. |
+| `record_response(receipt, reward)` | Reports that response later. Report each once, since a receipt that's reported twice counts twice. Report "no click" too, as 0. |
 | `skip_turn(audience)` | Lets a turn pass with nothing chosen. |
 | `rest(audience, option)`, `min_rest(option)` | Return the rest so far (none if it was never used), and the minimum (none for an unknown option). |
 | `curve(option)` | Returns the fitted curve, or none before any response. Read it with `reward_at(rest)` or `steps`. |
@@ -61,11 +61,12 @@ It uses no clock and no randomness.
 
 The plan is the best for the turns that it covers, which isn't always the best in the long run. Faint signals take a while: in simulations with clicks on about 1 turn in 20, it took thousands of turns to beat taking the options in order.
 
-Two mistakes can leave it no better than taking the options in order, or worse:
+Three things can leave it no better than taking the options in order, or worse:
 - **A `full_rest` that's too short wears out the favorites.** For 50 songs that need 30 turns to recover, a `full_rest` of 10 earned 4.8 a turn, where playing them in order earned 7.45, and the default earned 8.5.
+- **A playlist with no songs to spare gains nothing.** Over 3,000 turns, 50 songs that need 60 turns to recover earned 9% less than they would in order, and 100 songs that need 100 earned 22% less.
 - **One wild reward makes it explore everything.** It takes any reward in range at its word, so after 1,000,000 among ratings of 1 to 10, it chooses about evenly for thousands of turns. **The cure is to remove that option and add it again.** Every plan is then what it would be if that option's choices had had no responses. The other curves and everyone's rests are kept.
 
-A plan for 1,000 options took under 1 ms, or 10 ms with a lookahead of 8. For 100,000 options it took under 0.1 s, even with most of them resting. A report took under 1 µs. Removing 40,000 options one by one took over 3 s.
+A plan for 1,000 options took under 1 ms, or 10 ms with a lookahead of 8. For 100,000 options it took under 0.1 s, even with most of them resting. It takes longer as options get responses at more rests: with 101 each, the most that the default allows from the minimum rest on, those times were 4 ms, 16 ms and 1 s. A report took under 1 µs. Removing 40,000 options one by one took over 3 s.
 
 ## What's proved
 These hold for every call that doesn't panic, on a new planner or one that was read from a save.
@@ -76,7 +77,7 @@ These hold for every call that doesn't panic, on a new planner or one that was r
 - A fitted curve never falls as rest grows, whether you read it by `reward_at` or by `steps`. It counts all of its option's responses, and if their means already rise from each rest to the next, its steps are just those means. Working out a mean of several responses is only tested.
 - Each call that reports a response counts it once, for its own option, at the rest that its choice had. A first use, or a rest beyond the full one, counts as the full rest. That's the one you gave, or else `min_rest + 100` (`min_rest` if that would pass 2^56).
 - Adding, removing or responding to an option leaves the other options' settings and responses alone.
-- Once an option is removed, the planner holds just what it would if that option's responses had never been reported, whatever calls came in between. That leaves out responses that came in a save, for which it's only tested, as is that the later plans are then equal.
+- Once an option is removed, the planner holds just what it would if that option's responses had never been reported, whatever other calls were made. The proof covers `record_choice` and `record_response`. It's only tested for `record`, which calls those two, and with a save in between, and so is that the later plans are then equal.
 - A reported choice sets that option's rest to 0, and adds one to the audience's other rests. A skipped turn adds one to them all. Neither changes another audience's rests, and no other call changes anyone's.
 - A report is refused exactly when its option is unknown or its reward is out of range. A report, an addition or a removal that's refused changes nothing.
 - A saved planner or receipt reads back the same, with the options in the same order.
