@@ -63,7 +63,7 @@ The plan is the best for the turns that it covers, which isn't always the best i
 
 Three things can leave it no better than taking the options in order, or worse:
 - **A `full_rest` that's too short wears out the favorites.** For 50 songs that need 30 turns to recover, a `full_rest` of 10 earned 4.8 a turn, where playing them in order earned 7.45, and the default earned 8.5.
-- **A playlist with no songs to spare gains nothing.** Over 3,000 turns, 50 songs that need 60 turns to recover earned 9% less than they would in order, and 100 songs that need 100 earned 22% less.
+- **A recovery that takes about as long as the whole playlist is hard to plan for.** Over 3,000 turns, 50 songs that need 60 turns earned 9% less than they would in order. When they needed 100 turns, 100 songs earned 22% less, and 150 songs 8% less.
 - **One wild reward makes it explore everything.** It takes any reward in range at its word, so after 1,000,000 among ratings of 1 to 10, it chooses about evenly for thousands of turns. **The cure is to remove that option and add it again.** Every plan is then what it would be if that option's choices had had no responses. The other curves and everyone's rests are kept.
 
 A plan for 1,000 options took under 1 ms, or 10 ms with a lookahead of 8. For 100,000 options it took under 0.1 s, even with most of them resting. It takes longer as options get responses at more rests: with 101 each, the most that the default allows from the minimum rest on, those times were 4 ms, 16 ms and 1 s. A report took under 1 µs. Removing 40,000 options one by one took over 3 s.

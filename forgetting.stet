@@ -23,6 +23,7 @@ internal fn removal_forgets_rewards(
   claim are_same(told, untold)
 
   for call in calls {
+    // The rewards never get outside their own option, which is all that the removal takes away.
     invariant agree_apart_from(told, untold, option)
 
     call_both(edit told, edit untold, option, call)
