@@ -64,7 +64,7 @@ The plan is the best for the turns that it covers, which isn't always the best i
 Three things can leave it no better than taking the options in order, or worse:
 - **A `full_rest` that's too short wears out the favorites.** For 50 songs that need 30 turns to recover, a `full_rest` of 10 earned 4.8 a turn, where playing them in order earned 7.45, and the default earned 8.5.
 - **A recovery that takes about as long as the whole playlist is hard to plan for.** Over 3,000 turns, 50 songs that need 60 turns earned 9% less than they would in order. When they needed 100 turns, 100 songs earned 22% less, and 150 songs 8% less.
-- **One wild reward makes it explore everything.** It takes any reward in range at its word, so after 1,000,000 among ratings of 1 to 10, it chooses about evenly for thousands of turns. **The cure is to remove that option and add it again.** Every plan is then what it would be if that option's choices had had no responses. The other curves and everyone's rests are kept.
+- **One wild reward makes it explore everything.** It takes any reward in range at its word, so after 1,000,000 among ratings of 1 to 10, it chooses about evenly for thousands of turns. **The cure is to remove that option and add it again.** Every plan is then what it would be if that option's choices had had no responses, apart from the rule above for an old save. The other curves and everyone's rests are kept.
 
 A plan for 1,000 options took under 1 ms, or 10 ms with a lookahead of 8. For 100,000 options it took under 0.1 s, even with most of them resting. It takes longer as options get responses at more rests: with 101 each, the most that the default allows from the minimum rest on, those times were 4 ms, 16 ms and 1 s. A report took under 1 µs. Removing 40,000 options one by one took over 3 s.
 
@@ -77,7 +77,7 @@ These hold for every call that doesn't panic, on a new planner or one that was r
 - A fitted curve never falls as rest grows, whether you read it by `reward_at` or by `steps`. It counts all of its option's responses, and if their means already rise from each rest to the next, its steps are just those means. Working out a mean of several responses is only tested.
 - Each call that reports a response counts it once, for its own option, at the rest that its choice had. A first use, or a rest beyond the full one, counts as the full rest. That's the one you gave, or else `min_rest + 100` (`min_rest` if that would pass 2^56).
 - Adding, removing or responding to an option leaves the other options' settings and responses alone.
-- Once an option is removed, the planner holds just what it would if that option's responses had never been reported, whatever other calls were made. The proof covers `record_choice` and `record_response`. It's only tested for `record`, which calls those two, and with a save in between, and so is that the later plans are then equal.
+- Once an option is removed, the planner holds just what it would if that option's responses had never been reported, whatever other calls were made. That's proved of responses since the planner was made or read, with reports made by `record_choice` and `record_response`.
 - A reported choice sets that option's rest to 0, and adds one to the audience's other rests. A skipped turn adds one to them all. Neither changes another audience's rests, and no other call changes anyone's.
 - A report is refused exactly when its option is unknown or its reward is out of range. A report, an addition or a removal that's refused changes nothing.
 - A saved planner or receipt reads back the same, with the options in the same order.
@@ -86,6 +86,7 @@ These hold for every call that doesn't panic, on a new planner or one that was r
 - That a curve is the closest fit, against the textbook formula, and that each step is the mean of its responses.
 - That no rotation beats the plan, by the order above. A model keeps every report, works out the scores from the fitted curves, and lists every rotation, from 6 options over 3 turns to 2 options over 8. The order of ties is tested against a full search on made-up scores.
 - That it learns: it rests a favorite, copes with noise, and tries new and unlucky options. With the default settings, it beats playing in order on six playlists that have songs to spare.
+- That a removal forgets rewards when reports are made by `record`, which calls `record_choice` and `record_response`, or a new save comes in between, and that the later plans are then the same.
 - That an old save is still read, and how its rewards count toward exploration.
 - That a new save is refused if an option's responses, or any other field that an old save has, are left out.
 - That a plan for 100,000 options, with none, some or all of them resting, takes under 10 s.

@@ -55,7 +55,8 @@ type Option {
   full_rest: Size,
   responses: Responses,
   // Each option has its own, because a removed one's rewards couldn't be taken out of a total
-  // exactly. It leaves out those that came in an old save.
+  // exactly. It leaves out those that came in an old save. The default lets an old planner be read
+  // inside a caller's own record, where `upgrade` doesn't run unless that record says `is_saved`.
   spread: Spread = Spread(),
 }
   claim every step in @responses.by_rest { step.rest <= @full_rest }
