@@ -4,25 +4,28 @@
 None.
 
 ## Rules that must always hold
-1. No option is chosen before its minimum rest has passed, now or later in the planned rotation.
-2. If no option is ready, the answer says so, and it never says so while one is ready.
+1. No option is chosen in a turn in which it's barred, or before its minimum rest has passed, now or later in the planned rotation, booked or not.
+2. If no option is ready, the answer says so, and it never says so while one is ready. An option is ready if it's rested, isn't barred and isn't being saved for a booking.
 3. A fitted recovery curve never falls as rest grows.
 4. One audience's choices never change another audience's rest counts.
-5. A report that's refused changes nothing.
+5. A call that's refused changes nothing.
 6. A favorite is saved for later when that earns more over the turns that are planned.
-7. Every save that a planner writes is read back the same, and every old one opens with the same options, order, settings, curves and rests. A new one is refused if an option's responses have been left out. Any is refused if it has responses beyond an option's full rest, or more responses than its spreads of rewards have counted.
+7. Every save that a planner writes is read back the same, bars and bookings included, and every old one opens with the same options, order, settings, curves and rests, and no bars or bookings. A new one is refused if an option's responses have been left out. Any is refused if it has responses beyond an option's full rest, or more responses than its spreads of rewards have counted.
 8. A step of the search takes no longer for more options, however many are resting.
 9. Once an option is removed, the rewards that were reported for it make no difference to any plan, however large they were. Rewards that came in an old save are the one exception.
-10. Removing an option changes no other option's curve, and nobody's rests.
+10. Removing an option changes no other option's curve, and nobody's rests. It cancels its own bookings, and lifts no bar.
+11. If the plans are followed, every accepted booking is served on its turn, unless it's cancelled, or its option is barred or removed.
+12. One audience's bars and bookings change no curve, no rest and no other audience's plans.
+13. A bar or a booking stays with its turns as they draw near. Once they've passed it's gone, and takes no room in a save.
 
 ## Other rules that a user would notice
 - Rest is counted in the audience's own turns, and not by the clock. A caller who wants days takes or skips one turn a day.
 - All audiences teach one curve for each option.
 - A choice that came before its minimum rest is recorded, and its option's rest starts again.
 - A receipt that's reported twice counts twice.
-- A removal may go through all the options, since they're removed a few at a time.
+- A removal may go through all the options and all the bookings, since they're removed a few at a time.
 - A turn is never left empty while an option is ready, even if its reward is negative. The rotation with the fewest empty turns wins, and reward decides among those.
-- An option with no responses goes first for an audience that has never had it, unless saving it avoids an empty turn. Of several such newcomers, the one whose rotation earns most goes first. After that, until a response comes, it's assumed to recover from the worst of the other options' scores to the best.
+- An option with no responses goes first for an audience that has never had it, unless that turn is booked, it isn't ready, or saving it avoids an empty turn. Of several such newcomers, the one whose rotation earns most goes first. After that, until a response comes, it's assumed to recover from the worst of the other options' scores to the best.
 - Ties go to the option that scores more now, then the one that has rested longest, and then the one that was added first.
 - A first use counts as a use at the full rest.
 - A rest that has had no responses gets the fitted reward of the next longer one that has, or else of the longest. So a curve is flat until its option has been used at different rests.
@@ -30,3 +33,7 @@ None.
 - Old responses count as much as new ones.
 - An audience exists from its first report or skipped turn, and is kept for good. Names are compared exactly.
 - A late response to a removed option is refused, unless the option has been added again. Then it counts, even if its choice came before the removal.
+- An unknown option is the first reason for a refusal, ahead of a bar's backward turns and a booking's three reasons.
+- A removed option is unknown, so its bars can't be lifted until it's added again.
+- Booking an option again for the same turn is refused as already booked.
+- An audience can have bars and bookings before its first report.
