@@ -62,7 +62,7 @@ It uses no clock and no randomness.
 The plan is the best for the turns that it covers, which isn't always the best in the long run. Faint signals take a while: in simulations with clicks on about 1 turn in 20, it took thousands of turns to beat taking the options in order.
 
 Three things can leave it no better than taking the options in order, or worse:
-- **A `full_rest` that's too short wears out the favorites.** For 50 songs that need 30 turns to recover, a `full_rest` of 10 earned 4.8 a turn, where playing them in order earned 7.45, and the default earned 8.5.
+- **A `full_rest` that's too short wears out the favorites.** Over 3,000 turns of 50 songs that need 30 turns to recover, a `full_rest` of 10 earned 4.8 a turn, where playing them in order earned 7.45, and the default earned 7.67.
 - **A recovery that takes about as long as the whole playlist is hard to plan for.** Over 3,000 turns, 50 songs that need 60 turns earned 9% less than they would in order. When they needed 100 turns, 100 songs earned 22% less, and 150 songs 8% less.
 - **One wild reward makes it explore everything.** It takes any reward in range at its word, so after 1,000,000 among ratings of 1 to 10, it chooses about evenly for thousands of turns. **The cure is to remove that option and add it again.** Every plan is then what it would be if that option's choices had had no responses, apart from the rule above for an old save. The other curves and everyone's rests are kept.
 

@@ -22,7 +22,9 @@ fn mean_reward(songs: Size, recovery: Size, turns: Size) -> F64 {
 }
 
 test "50 songs that need 30 turns to recover earn more than they would in order" {
-  expect mean_reward(songs: 50, recovery: 30, turns: 3000) > 7.45
+  mean = mean_reward(songs: 50, recovery: 30, turns: 3000)
+  expect mean > 7.45
+  expect mean.to_fixed(2) == "7.67"  // README.md gives this figure.
 }
 
 fn mean_reward_in_order(songs: Size, recovery: Size, turns: Size) -> F64 {
