@@ -307,6 +307,7 @@ fn Planner.candidates(self, audience: Str) -> List<Candidate> {
     Candidate {
       min_rest: @options.value_at(index).min_rest,
       rest,
+      closed_turns: [],
       is_newcomer: rest is none and not outlooks[index].has_responses(),
       first_scores: List.filled_by(
         @lookahead,

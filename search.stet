@@ -7,12 +7,14 @@ pub type Lookahead = Int where 1 <= it <= 8
 // look best in the plan's last turn, where tiring it costs nothing, and keep being put off.
 const discount = 0.9
 
-// An option as the search sees it. Both lists have an item for each turn of the lookahead, and more
-// rest must never mean a lower score.
+// An option as the search sees it. Both lists of scores have an item for each turn of the
+// lookahead, and more rest must never mean a lower score.
 pub data Candidate {
   min_rest: Size,
   // Its rest when the rotation starts, or none if it has never been used.
   rest: Size?,
+  // The turns in which it can't be used, however long it has rested.
+  closed_turns: List<Size>,
   // A newcomer goes first, whatever its score. Otherwise every plan could put it off by one more
   // turn.
   is_newcomer: Bool,
@@ -46,13 +48,13 @@ pub fn best_rotation(candidates: [Candidate], lookahead: Lookahead) -> List<Pick
   proved require has_scores(candidates, lookahead)
 
   claim never panics except ["deep recursion"]
-  claim result.size == lookahead and respects_rests(candidates, result)
+  claim result.size == lookahead and picks_ready(candidates, result)
 
   shortlists = List.filled_by(lookahead, turn => shortlist(candidates, turn, lookahead))
   Search { candidates, shortlists }.best_after([]).picks
 }
 
-// Returns the candidates whose first use is best in a turn, of those that are rested by then. One
+// Returns the candidates whose first use is best in a turn, of those that are available then. One
 // for each turn of the lookahead is enough. The earlier turns leave as many of them unused as there
 // are turns left, and those beat any use of a candidate further down, since a repeat scores no more
 // than a first use would.
@@ -65,12 +67,12 @@ fn shortlist(candidates: [Candidate], turn: Size, lookahead: Lookahead) -> List<
   var indexes = List<Size>()
   for index, candidate in candidates {
     invariant indexes.all_distinct(listed => listed)
-    invariant every listed in indexes { listed < index and is_rested(candidates, turn, listed) }
+    invariant every listed in indexes { listed < index and is_available(candidates, turn, listed) }
     invariant every done in 0..index {
-      if is_rested(candidates, turn, done) { indexes.has(done) }
+      if is_available(candidates, turn, done) { indexes.has(done) }
     }
 
-    if candidate.allows(first_use(candidates, index, turn)) { indexes.push(index) }
+    if candidate.allows(first_use(candidates, index, turn), turn) { indexes.push(index) }
   }
 
   indexes.sort_by(index => first_use(candidates, index, turn).preference())
@@ -78,8 +80,8 @@ fn shortlist(candidates: [Candidate], turn: Size, lookahead: Lookahead) -> List<
   indexes
 }
 
-fn Candidate.allows(self, move: Move) -> Bool {
-  if move.rest is some(rest) { rest >= @min_rest } else { true }
+fn Candidate.allows(self, move: Move, turn: Size) -> Bool {
+  (if move.rest is some(rest) { rest >= @min_rest } else { true }) and not @closed_turns.has(turn)
 }
 
 // Returns the move that uses a candidate for the first time in the rotation.
@@ -100,13 +102,13 @@ fn Move.preference(self) -> (Bool, F64, Bool, Int) {
 
 // Returns the best rotation that starts with these picks.
 fn Search.best_after(self, picks: [Pick]) -> Outcome {
-  proved require picks.size <= @shortlists.size and respects_rests(@candidates, picks)
+  proved require picks.size <= @shortlists.size and picks_ready(@candidates, picks)
   decreases @shortlists.size - picks.size
 
   claim terminates
   claim never panics except ["deep recursion"]
   claim result.empty_turns <= @shortlists.size - picks.size
-  claim result.picks.size == @shortlists.size and respects_rests(@candidates, result.picks)
+  claim result.picks.size == @shortlists.size and picks_ready(@candidates, result.picks)
 
   if picks.size == @shortlists.size { return Outcome { picks, empty_turns: 0, score: 0.0 } }
 
@@ -153,7 +155,7 @@ fn Search.moves_after(self, picks: [Pick]) -> List<Move> {
   moves
 }
 
-// Returns the move that uses a candidate next, or none if it hasn't had its minimum rest.
+// Returns the move that uses a candidate next, or none if it isn't ready.
 fn Search.move_after(self, picks: [Pick], index: Size) -> Move? {
   claim (result is not none) == is_ready(@candidates, picks, picks.size, index)
   claim if result is some(found) { found.index == index and index < @candidates.size }
@@ -166,7 +168,7 @@ fn Search.move_after(self, picks: [Pick], index: Size) -> Move? {
     first_use(@candidates, index, turn)
   }
 
-  if candidate.allows(move) { move } else { none }
+  if candidate.allows(move, turn) { move } else { none }
 }
 
 // A full shortlist is longer than the picks so far, so they can't have used all of it.
@@ -180,19 +182,21 @@ proof fn has_unused(listed: [Size], picks: [Pick]) {
   }
 }
 
-// It has `size` different candidates that are rested by the turn, or else all that are.
+// It has `size` different candidates that are available in the turn, or else all that are.
 spec fn is_shortlist(candidates: [Candidate], turn: Int, size: Int, listed: [Size]) -> Bool {
   listed.size <= size
     and listed.all_distinct(index => index)
-    and (every index in listed { is_rested(candidates, turn, index) })
+    and (every index in listed { is_available(candidates, turn, index) })
     and (listed.size == size or every index in 0..candidates.size {
-      if is_rested(candidates, turn, index) { listed.has(index) }
+      if is_available(candidates, turn, index) { listed.has(index) }
     })
 }
 
-// Whether a candidate has had its minimum rest by a turn, since its last use before the rotation.
-spec fn is_rested(candidates: [Candidate], turn: Int, index: Int) -> Bool {
+// Whether a turn is open to a candidate, and it has had its minimum rest by then, since its last
+// use before the rotation.
+spec fn is_available(candidates: [Candidate], turn: Int, index: Int) -> Bool {
   0 <= index < candidates.size
+    and (every closed in candidates[index].closed_turns { closed != turn })
     and if candidates[index].rest is some(rest) { rest + turn >= candidates[index].min_rest }
 }
 
@@ -202,10 +206,12 @@ pub spec fn has_scores(candidates: [Candidate], turns: Int) -> Bool {
   }
 }
 
-// Whether a candidate has had its minimum rest by a turn, since every use of it before that turn.
+// Whether a turn is open to a candidate, and it has had its minimum rest since every use of it
+// before that turn.
 pub spec fn is_ready(candidates: [Candidate], picks: [Pick], turn: Int, index: Int) -> Bool {
   0 <= index < candidates.size
     and 0 <= turn <= picks.size
+    and (every closed in candidates[index].closed_turns { closed != turn })
     and (if candidates[index].rest is some(rest) {
       rest + turn >= candidates[index].min_rest
     } else {
@@ -218,7 +224,7 @@ pub spec fn is_ready(candidates: [Candidate], picks: [Pick], turn: Int, index: I
     }
 }
 
-pub spec fn respects_rests(candidates: [Candidate], picks: [Pick]) -> Bool {
+pub spec fn picks_ready(candidates: [Candidate], picks: [Pick]) -> Bool {
   every turn in 0..picks.size {
     if picks[turn] is some(picked) {
       is_ready(candidates, picks, turn, picked)

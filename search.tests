@@ -1,7 +1,13 @@
 import random
 
 // An option whose score by rest is `scores`, and stays at the last of them after that.
-data Sample { min_rest: Size = 0, rest: Size? = none, is_newcomer: Bool = false, scores: List<F64> }
+data Sample {
+  min_rest: Size = 0,
+  rest: Size? = none,
+  closed_turns: List<Size> = [],
+  is_newcomer: Bool = false,
+  scores: List<F64>,
+}
 
 fn Sample.score(self, rest: Size?) -> F64 { @scores[min(rest else 99, @scores.size - 1)] }
 
@@ -9,6 +15,7 @@ fn best_of(samples: [Sample], lookahead: Lookahead) -> List<Pick> {
   candidates = samples.map(sample => Candidate {
     min_rest: sample.min_rest,
     rest: sample.rest,
+    closed_turns: sample.closed_turns,
     is_newcomer: sample.is_newcomer,
     first_scores: List.filled_by(
       lookahead,
@@ -36,6 +43,19 @@ test "a turn is empty while nothing has had its minimum rest" {
 test "a turn isn't left empty to avoid a negative score" {
   samples = [Sample { min_rest: 2, scores: [-1.0] }, Sample { min_rest: 1, scores: [-9.0] }]
   expect best_of(samples, 3) == [some(1), some(0), some(1)]
+}
+
+test "a candidate isn't used in a turn that's closed to it, even if that leaves the turn empty" {
+  samples = [
+    Sample { closed_turns: [0, 2], is_newcomer: true, scores: [9.0] },
+    Sample { closed_turns: [2], scores: [1.0] },
+  ]
+  expect best_of(samples, 4) == [some(1), some(0), none, some(0)]
+}
+
+test "the only candidate that a turn is open to is saved for it" {
+  samples = [Sample { min_rest: 1, scores: [9.0] }, Sample { closed_turns: [1], scores: [1.0] }]
+  expect best_of(samples, 2) == [some(1), some(0)]
 }
 
 test "a newcomer goes first, however many others score more" {
@@ -88,7 +108,9 @@ fn exhaustive(samples: [Sample], turns: Int, picks: [Pick]) -> (Int, F64, List<P
   if turns == 0 { return (0, 0.0, []) }
   var ways = List<Pick>()
   for index, sample in samples {
-    if (sample.rest else 99) >= sample.min_rest { ways.push(index) }
+    if (sample.rest else 99) >= sample.min_rest and not sample.closed_turns.has(0) {
+      ways.push(index)
+    }
   }
 
   // Of equal outcomes the first wins, so this is the order for ties.
@@ -107,6 +129,7 @@ fn exhaustive(samples: [Sample], turns: Int, picks: [Pick]) -> (Int, F64, List<P
     var next = copy samples
     for index, edit sample in next {
       sample.rest = if way == index { 0 } else { sample.rest.map(rest => rest + 1) }
+      sample.closed_turns = sample.closed_turns.filter_map(turn => Size.of(turn - 1))
     }
 
     (empty, score, later) = exhaustive(next, turns - 1, picks.last_items(turns - 1))
@@ -135,4 +158,21 @@ test "no rotation beats the one that's found, or wins a tie with it" (seed: u32)
   picks = best_of(samples, lookahead)
   expect picks.size == lookahead
   expect exhaustive(samples, lookahead, picks) == exhaustive(samples, lookahead, [])
+}
+
+test "no rotation beats the one that's found when turns are closed" (seed: u32) {
+  var rng = random.new(seed)
+  for _ in 0..20 {
+    var samples = List.filled_by(rng.between(1, 8), _ => random_sample(edit rng))
+    lookahead = rng.between(2, if samples.size <= 3 { 6 } else { 4 })
+    for turn in 0..lookahead {
+      share = [0.0, 0.3, 0.8][rng.below(3)]
+      for edit sample in samples {
+        if rng.chance(share) { sample.closed_turns.push(turn) }
+      }
+    }
+
+    picks = best_of(samples, lookahead)
+    expect exhaustive(samples, lookahead, picks) == exhaustive(samples, lookahead, [])
+  }
 }
