@@ -100,6 +100,10 @@ fn Move.preference(self) -> (Bool, F64, Bool, Int) {
   (not @is_debut, -@score, @rest is not none, -(@rest else 0))
 }
 
+fn Move.then(self, take later: Outcome) -> Outcome {
+  Outcome { ..later, has_debut: @is_debut, score: @score + discount * later.score }
+}
+
 // Returns the best rotation that starts with these picks.
 fn Search.best_after(self, picks: [Pick]) -> Outcome {
   proved require picks.size <= @shortlists.size and picks_ready(@candidates, picks)
@@ -121,12 +125,13 @@ fn Search.best_after(self, picks: [Pick]) -> Outcome {
 
   var outcomes = List<Outcome>()
   for move in moves {
-    later = @best_after(picks + [some(move.index)])
-    outcomes.push(Outcome {
-      ..later,
-      has_debut: move.is_debut,
-      score: move.score + discount * later.score,
-    })
+    outcomes.push(move.then(@best_after(picks + [some(move.index)])))
+  }
+
+  if moves.size == @shortlists.size - picks.size and outcomes.all(best => best.empty_turns > 0) {
+    for move in @emptying_moves(picks, moves) {
+      outcomes.push(move.then(@best_after(picks + [some(move.index)])))
+    }
   }
 
   outcomes.min_by(outcome => (outcome.empty_turns, not outcome.has_debut, -outcome.score))
@@ -135,7 +140,7 @@ fn Search.best_after(self, picks: [Pick]) -> Outcome {
 
 // Returns the moves that are worth trying next, best first. With n turns left those are the n best:
 // the later turns leave one of them free, and putting it in place of a worse move scores no less
-// now and only gives that move's option more rest.
+// now and only gives that move's option more rest. `emptying_moves` has the one exception.
 fn Search.moves_after(self, picks: [Pick]) -> List<Move> {
   proved require picks.size < @shortlists.size
 
@@ -153,6 +158,41 @@ fn Search.moves_after(self, picks: [Pick]) -> List<Move> {
   moves.sort_by(move => move.preference())
   moves.truncate(@shortlists.size - picks.size)
   moves
+}
+
+// Returns the worse moves that could leave a later turn empty, best first. More rest isn't always
+// a gain for these, since a candidate that's ready has to fill that turn, whatever it costs. They
+// can change which turns are empty, but not how few. There aren't many, because a turn can only end
+// up empty if the turns before it can use all the candidates that are ready for it.
+fn Search.emptying_moves(self, picks: [Pick], better: [Move]) -> List<Move> {
+  proved require picks.size < @shortlists.size
+
+  spec turns_left = @shortlists.size - picks.size
+  claim 2 * result.size <= turns_left * (turns_left - 1)
+  claim every move in result {
+    move.index < @candidates.size and is_ready(@candidates, picks, picks.size, move.index)
+  }
+
+  var moves = List<Move>()
+  for wait in 1..@shortlists.size - picks.size {
+    turn = picks.size + wait
+    ready = @shortlists[turn].filter(index => not @is_resting(picks, index, turn))
+    if ready.size > wait { continue }
+    for index in ready {
+      is_listed = better.any(move => move.index == index) or moves.any(move => move.index == index)
+      if is_listed or @candidates[index].min_rest < wait { continue }
+      if @move_after(picks, index) is some(move) { moves.push(move) }
+    }
+  }
+
+  moves.sort_by(move => (move.preference(), move.index))
+  moves
+}
+
+// Whether these picks leave a candidate short of its minimum rest in a later turn.
+fn Search.is_resting(self, picks: [Pick], index: Size, turn: Int) -> Bool {
+  last = picks.find_last_where(pick => pick == index) else return false
+  turn - last - 1 < @candidates[index].min_rest
 }
 
 // Returns the move that uses a candidate next, or none if it isn't ready.

@@ -176,3 +176,39 @@ test "no rotation beats the one that's found when turns are closed" (seed: u32) 
     expect exhaustive(samples, lookahead, picks) == exhaustive(samples, lookahead, [])
   }
 }
+
+test "a poor move is found if it keeps a later turn from using up the favorite" {
+  // If the poor one isn't used at once, it has to take turn 1. It's then resting in turn 2, so the
+  // favorite has to take that, and is resting in turn 4, where it would be worth 100.
+  good = Sample { closed_turns: [1, 2, 3, 4], scores: [2.0] }
+  poor = Sample { min_rest: 1, closed_turns: [3, 4], scores: [1.0] }
+  favorite = Sample { min_rest: 2, rest: 0, closed_turns: [3], scores: [1.0, 1.0, 1.0, 1.0, 100.0] }
+  expect best_of([poor, favorite] + List.filled(each(1, 5, 50), good), 5)
+    == [some(0), none, some(0), none, some(1)]
+}
+
+test "no rotation beats the one that's found when few candidates can fill the later turns" (
+  seed: u32,
+) {
+  var rng = random.new(seed)
+  for _ in 0..20 {
+    lookahead = rng.between(3, 6)
+    last_full_turn = rng.below(2)
+    var samples = List.filled_by(rng.between(5, 9), _ => Sample {
+      min_rest: rng.below(4),
+      rest: rng.below(6),
+      // Using a turn is a loss, so it pays to be resting until later.
+      scores: List.filled_by(8, _ => F64(rng.between(-104, -100))).sorted(),
+    })
+
+    for turn in last_full_turn + 1..lookahead {
+      for index, edit sample in samples {
+        if index > 2 or rng.chance(0.5) { sample.closed_turns.push(turn) }
+      }
+    }
+
+    rng.shuffle(edit samples)
+    picks = best_of(samples, lookahead)
+    expect exhaustive(samples, lookahead, picks) == exhaustive(samples, lookahead, [])
+  }
+}
