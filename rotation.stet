@@ -6,10 +6,11 @@
 
 pub module
 
-part forgetting
+part bars, forgetting
 
 import json { Json }
 import ./audience { Audience, is_one_turn_later }
+import ./calendar { Calendar }
 import ./curve { Responses }
 import ./outlook { Outlook }
 import ./search { Candidate }
@@ -84,6 +85,11 @@ pub type Planner {
   old_spread: Spread,
   lookahead: Lookahead,
   exploration: Exploration,
+  // The options that are barred for everyone. This and `calendars` have defaults, since earlier
+  // saves have neither.
+  barred: Set<Text> = Set(),
+  // An audience only has a calendar while there's something in it.
+  calendars: Map<Text, Calendar> = Map(),
 }
   claim @options.values().sum(option => option.responses.count - option.spread.count)
     <= @old_spread.count
@@ -94,6 +100,7 @@ pub type Planner {
 
 pub Planner is Json {
   is_saved = true
+  omits_defaults = true
   old_spread as "spread"
 }
 
@@ -307,7 +314,7 @@ fn Planner.candidates(self, audience: Str) -> List<Candidate> {
     Candidate {
       min_rest: @options.value_at(index).min_rest,
       rest,
-      closed_turns: [],
+      closed_turns: @closed_turns(audience, @options.key_at(index)),
       is_newcomer: rest is none and not outlooks[index].has_responses(),
       first_scores: List.filled_by(
         @lookahead,
@@ -316,6 +323,17 @@ fn Planner.candidates(self, audience: Str) -> List<Candidate> {
       repeat_scores: List.filled_by(@lookahead, gap => outlooks[index].score(gap, range)),
     }
   })
+}
+
+// Returns the turns of the lookahead in which an option can't be used, however long it has rested.
+fn Planner.closed_turns(self, audience: Str, option: Str) -> List<Size> {
+  var closed = List<Size>()
+  if not @barred.has(option) and not @calendars.has(audience) { return closed }
+  for turn in 0..@lookahead {
+    if @is_barred(audience, option, turn) { closed.push(turn) }
+  }
+
+  closed
 }
 
 // Whether an option exists and will have had its minimum rest by a turn of a rotation, both since

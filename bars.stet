@@ -1,0 +1,35 @@
+// Keeps an option out of plans, for one audience or for everyone. A barred option keeps its curve,
+// goes on resting, and can still be reported. Its bars outlast its removal.
+
+part of rotation
+
+// Bars an option for one audience, until `lift_bars`.
+pub fn Planner.bar(edit self, audience: Str, option: Str) fails Problem {
+  if not @options.has(option) { fail :unknown_option(option) }
+  @calendars.get_or_insert(audience, Calendar()).bar(option)
+}
+
+// Lifts all of an audience's own bars on an option. A bar for everyone still applies.
+pub fn Planner.lift_bars(edit self, audience: Str, option: Str) fails Problem {
+  if not @options.has(option) { fail :unknown_option(option) }
+  edit calendar = @calendars.get(audience) else return
+  calendar.lift_bars(option)
+  if calendar.is_empty() { @calendars.swap_remove(audience) }
+}
+
+// Bars an option for all audiences, future ones included, until `lift_bar_for_everyone`.
+pub fn Planner.bar_for_everyone(edit self, option: Str) fails Problem {
+  if not @options.has(option) { fail :unknown_option(option) }
+  @barred.add(option)
+}
+
+// Lifts an option's bar for everyone. Each audience's own bars still apply.
+pub fn Planner.lift_bar_for_everyone(edit self, option: Str) fails Problem {
+  if not @options.has(option) { fail :unknown_option(option) }
+  @barred.swap_remove(option)
+}
+
+fn Planner.is_barred(self, audience: Str, option: Str, turn: Int) -> Bool {
+  @barred.has(option)
+    or (@calendars.get(audience) is some(calendar) and calendar.is_barred(option, turn))
+}

@@ -1,0 +1,83 @@
+import json
+import rotation { Planner }
+import ./canteen { canteen, menu, reopened, usual }
+
+test "an audience's bars and the bars for everyone add up, and are lifted apart" {
+  var planner = canteen()
+  planner.bar("ann", "fish")
+  expect menu(planner, "ann") == "pasta soup pasta soup pasta" and menu(planner, "bob") == usual
+
+  planner.bar_for_everyone("pasta")
+  expect menu(planner, "ann") == "soup soup soup soup soup"
+  expect menu(planner, "bob") == "fish soup soup fish soup"
+
+  planner.bar("ann", "soup")
+  planner.lift_bars("ann", "pasta")
+  expect menu(planner, "ann") == "- - - - -"
+
+  for dish in ["pasta", "fish"] { planner.lift_bar_for_everyone(dish) }
+  expect menu(planner, "ann") == "pasta - pasta - pasta"
+  for (dish, reward) in [("fish", 9.0), ("pasta", 6.0), ("soup", 3.0)] {
+    expect planner.curve(dish)?.steps.map(step => step.reward) == [reward]
+  }
+}
+
+test "barring twice takes one lift, and lifting what isn't there does nothing" {
+  var planner = canteen()
+  for _ in 0..2 {
+    planner.bar("ann", "fish")
+    planner.bar_for_everyone("soup")
+  }
+
+  for _ in 0..2 {
+    planner.lift_bars("ann", "fish")
+    planner.lift_bar_for_everyone("soup")
+    expect planner == canteen()
+  }
+}
+
+test "a barred option can be reported, and goes on resting" {
+  var planner = canteen()
+  planner.bar("ann", "fish")
+  planner.bar_for_everyone("fish")
+  planner.record("ann", "fish", 5.0)
+  planner.skip_turn("ann")
+  expect planner.rest("ann", "fish") == 1 and planner.curve("fish")?.reward_at(0) == 7.0
+}
+
+test "a bar outlasts its option's removal, and a save" {
+  var planner = canteen()
+  if each(false, true) { planner.bar("ann", "fish") } else { planner.bar_for_everyone("fish") }
+  planner.remove_option("fish")
+  planner = reopened(planner)
+  planner.add_option("fish", min_rest: 2)
+  expect menu(planner, "ann") == "pasta soup pasta soup pasta"
+}
+
+test "an unknown option can't be barred, or have its bars lifted" {
+  var planner = canteen()
+  planner.bar("ann", "fish")
+  planner.bar_for_everyone("fish")
+  planner.remove_option("fish")
+  before = planner
+
+  dish = each("cake", "fish")
+  expect planner.bar("bob", dish) fails :unknown_option(_)
+  expect planner.lift_bars("ann", dish) fails :unknown_option(_)
+  expect planner.bar_for_everyone(dish) fails :unknown_option(_)
+  expect planner.lift_bar_for_everyone(dish) fails :unknown_option(_)
+  expect planner == before
+}
+
+// The canteen, as the last release before bars and bookings wrote it.
+const earlier_save = `{"options":{"fish":{"stet_version":2,"min_rest":2,"full_rest":102,"responses":{"by_rest":[{"rest":102,"reward":9,"responses":1}],"count":1},"spread":{"count":1,"mean":9,"squares":0}},`
+  + `"pasta":{"stet_version":2,"min_rest":1,"full_rest":101,"responses":{"by_rest":[{"rest":101,"reward":6,"responses":1}],"count":1},"spread":{"count":1,"mean":6,"squares":0}},`
+  + `"soup":{"stet_version":2,"min_rest":0,"full_rest":100,"responses":{"by_rest":[{"rest":100,"reward":3,"responses":1}],"count":1},"spread":{"count":1,"mean":3,"squares":0}}},`
+  + `"audiences":{"tom":{"turns":3,"last_used":{"fish":0,"pasta":1,"soup":2}}},`
+  + `"spread":{"count":0,"mean":0,"squares":0},"lookahead":5,"exploration":0}`
+
+test "an earlier save opens with no bars or bookings, and is written back as it was" {
+  planner = json.decode<Planner>(earlier_save)
+  expect planner == canteen() and json.encode(planner) == earlier_save
+  for audience in ["ann", "bob"] { expect menu(planner, audience) == usual }
+}
