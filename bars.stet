@@ -9,6 +9,15 @@ pub fn Planner.bar(edit self, audience: Str, option: Str) fails Problem {
   @calendars.get_or_insert(audience, Calendar()).bar(option)
 }
 
+// Bars an option for one audience from a first turn to a last, both included. The audience's coming
+// turn is 0, and the bar stays with its turns as they draw near.
+pub fn Planner.bar_turns(edit self, audience: Str, option: Str, first: Size, last: Size)
+    fails Problem {
+  if not @options.has(option) { fail :unknown_option(option) }
+  if last < first { fail :backward_turns(first, last) }
+  @calendars.get_or_insert(audience, Calendar()).bar_turns(option, first, last)
+}
+
 // Lifts all of an audience's own bars on an option. A bar for everyone still applies.
 pub fn Planner.lift_bars(edit self, audience: Str, option: Str) fails Problem {
   if not @options.has(option) { fail :unknown_option(option) }
@@ -29,7 +38,7 @@ pub fn Planner.lift_bar_for_everyone(edit self, option: Str) fails Problem {
   @barred.swap_remove(option)
 }
 
-fn Planner.is_barred(self, audience: Str, option: Str, turn: Int) -> Bool {
+fn Planner.is_barred(self, audience: Str, option: Str, turn: Size) -> Bool {
   @barred.has(option)
     or (@calendars.get(audience) is some(calendar) and calendar.is_barred(option, turn))
 }

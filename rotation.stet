@@ -35,7 +35,11 @@ pub data Receipt { option: Text, rest: Size? }
 
 pub Receipt is Json { is_saved = true }
 
-pub type Problem = unknown_option(Text) | duplicate_option(Text) | bad_reward(F64)
+pub type Problem =
+  | unknown_option(Text)
+  | duplicate_option(Text)
+  | bad_reward(F64)
+  | backward_turns(Size, Size)
 
 Problem is Shown {
   fn text(self) -> Text {
@@ -43,6 +47,7 @@ Problem is Shown {
       :unknown_option(name) => "there's no option named \"{name}\""
       :duplicate_option(name) => "there's already an option named \"{name}\""
       :bad_reward(reward) => "a reward must be from -1e100 to 1e100, but this one is {reward}"
+      :backward_turns(first, last) => "a bar can't end at turn {last}, before it starts at {first}"
     }
   }
 }
@@ -221,6 +226,7 @@ pub fn Planner.record_choice(edit self, audience: Str, option: Str) -> ignorable
   if not @options.has(option) { fail :unknown_option(option) }
   receipt = Receipt { option, rest: @rest(audience, option) }
   @audiences.get_or_insert(audience, Audience()).use(option)
+  @advance_calendar(audience)
   receipt
 }
 
@@ -249,6 +255,7 @@ pub fn Planner.skip_turn(edit self, audience: Str) {
   claim keeps_other_audiences(old self, self, audience) and identical(@options, old @options)
 
   @audiences.get_or_insert(audience, Audience()).skip_turn()
+  @advance_calendar(audience)
 }
 
 // Returns how many of an audience's turns have passed since it had an option, or none if it never
@@ -276,6 +283,12 @@ pub fn Planner.curve(self, option: Str) -> Curve? fails Problem {
 pub proof fn saves_read_back(planner: Planner, receipt: Receipt) {
   claim json.is_copy(json.try_decode<Planner>(json.encode(planner)), planner)
   claim json.try_decode<Receipt>(json.encode(receipt)) == receipt
+}
+
+fn Planner.advance_calendar(edit self, audience: Str) {
+  edit calendar = @calendars.get(audience) else return
+  calendar.pass_turn()
+  if calendar.is_empty() { @calendars.swap_remove(audience) }
 }
 
 fn Option.learn(edit self, rest: Size?, reward: Reward) {

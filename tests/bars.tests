@@ -1,5 +1,5 @@
 import json
-import rotation { Planner }
+import rotation { Planner, Problem }
 import ./canteen { canteen, menu, reopened, usual }
 
 test "an audience's bars and the bars for everyone add up, and are lifted apart" {
@@ -20,6 +20,51 @@ test "an audience's bars and the bars for everyone add up, and are lifted apart"
   for (dish, reward) in [("fish", 9.0), ("pasta", 6.0), ("soup", 3.0)] {
     expect planner.curve(dish)?.steps.map(step => step.reward) == [reward]
   }
+}
+
+test "a bar stays with its turns as they draw near" {
+  var planner = canteen()
+  planner.bar_turns("ann", "fish", first: 1, last: 3)
+  expect menu(planner, "ann") == "fish pasta soup pasta fish"
+
+  planner.skip_turn("ann")
+  expect menu(planner, "ann") == "pasta soup pasta fish pasta"
+
+  for _ in 0..3 { planner.skip_turn("ann") }
+  expect menu(planner, "ann") == usual
+}
+
+test "a bar whose last turn is before its first is refused" {
+  var planner = canteen()
+  expect planner.bar_turns("ann", "fish", first: 3, last: 1) fails :backward_turns(3, 1)
+  expect planner == canteen()
+}
+
+expect "{Problem.backward_turns(3, 1)}" == "a bar can't end at turn 1, before it starts at 3"
+
+test "bars on turns add up, and one lift takes them all" {
+  var planner = canteen()
+  for (first, last) in [(0, 0), (3, 1 << 56), (0, 1), (0, 0)] {
+    planner.bar_turns("ann", "fish", first, last)
+  }
+
+  expect menu(reopened(planner), "ann") == "pasta soup fish pasta soup"
+  planner.bar("ann", "fish")
+  expect menu(planner, "ann") == "pasta soup pasta soup pasta"
+  planner.lift_bars("ann", "fish")
+  expect planner == canteen()
+}
+
+test "a bar takes no room in a save once its turns have passed, whatever was reported" {
+  var barred = canteen(), never_barred = canteen()
+  barred.bar_turns("ann", "fish", first: 1, last: 2)
+  for dish in ["soup", "fish", each("fish", "pasta")] {
+    expect json.encode(barred).size > json.encode(never_barred).size
+    barred.record("ann", dish, 5.0)
+    never_barred.record("ann", dish, 5.0)
+  }
+
+  expect json.encode(barred) == json.encode(never_barred)
 }
 
 test "barring twice takes one lift, and lifting what isn't there does nothing" {
@@ -63,6 +108,7 @@ test "an unknown option can't be barred, or have its bars lifted" {
 
   dish = each("cake", "fish")
   expect planner.bar("bob", dish) fails :unknown_option(_)
+  expect planner.bar_turns("bob", dish, 1, each(0, 1)) fails :unknown_option(_)
   expect planner.lift_bars("ann", dish) fails :unknown_option(_)
   expect planner.bar_for_everyone(dish) fails :unknown_option(_)
   expect planner.lift_bar_for_everyone(dish) fails :unknown_option(_)
