@@ -1,5 +1,5 @@
-// Keeps one audience's bars, as their turns draw near. Its functions number turns from the coming
-// one, which is 0.
+// Keeps one audience's bars and bookings, as their turns draw near. Its methods number turns from
+// the coming one, which is 0.
 
 import json { Json }
 
@@ -9,21 +9,27 @@ data Span { first: Int, last: Int } where first <= last
 // `now` is how many turns have passed since the calendar was made. The turns that it stores are
 // numbered from then, so that they needn't change as they draw near.
 pub type Calendar {
-  now: Size,
+  pub readonly now: Size,
   // The options that are barred until their bars are lifted.
   barred: Set<Text>,
   barred_spans: Map<Text, List<Span>>,
+  pub readonly bookings: Map<Int, Text>,
 }
   // Nothing is kept once it has passed.
   claim every _, spans in @barred_spans {
     not spans.is_empty() and every span in spans { span.last >= @now }
   }
+  claim every turn, _ in @bookings { @now <= turn <= @now + (1 << 56) }
 
 pub Calendar is Json
 
-pub fn Calendar.new() -> Calendar { Calendar { now: 0, barred: Set(), barred_spans: Map() } }
+pub fn Calendar.new() -> Calendar {
+  Calendar { now: 0, barred: Set(), barred_spans: Map(), bookings: Map() }
+}
 
-pub fn Calendar.is_empty(self) -> Bool { @barred.is_empty() and @barred_spans.is_empty() }
+pub fn Calendar.is_empty(self) -> Bool {
+  @barred.is_empty() and @barred_spans.is_empty() and @bookings.is_empty()
+}
 
 pub fn Calendar.is_barred(self, option: Str, turn: Size) -> Bool {
   @barred.has(option)
@@ -45,9 +51,42 @@ pub fn Calendar.lift_bars(edit self, option: Str) {
   @barred_spans.swap_remove(option)
 }
 
+pub fn Calendar.booked(self, turn: Size) -> Str? { @bookings.get(@now + turn) }
+
+pub fn Calendar.book(edit self, option: Str, turn: Size) { @bookings[@now + turn] = option }
+
+pub fn Calendar.cancel(edit self, turn: Size) { @bookings.swap_remove(@now + turn) }
+
+pub fn Calendar.cancel_all(edit self, option: Str) { @bookings.retain((_, name) => name != option) }
+
 pub fn Calendar.pass_turn(edit self) {
+  @bookings.swap_remove(@now)
   now = @now + 1
   for _, edit spans in @barred_spans { spans.retain(span => span.last >= now) }
   @barred_spans.retain((_, spans) => not spans.is_empty())
   @now = now
+}
+
+// Whether an option is booked for another turn that's no further than `reach` from a stored one.
+pub fn has_booking_near(bookings: Map<Int, Text>, option: Str, turn: Int, reach: Size) -> Bool {
+  proved require 0 <= turn <= (1 << 57)
+
+  claim never panics
+  claim result == any other, name in bookings {
+    other != turn and turn - reach <= other <= turn + reach and name == option
+  }
+
+  // It looks through the bookings or the turns, whichever are fewer, since a save that's read asks
+  // this of every booking.
+  if bookings.size <= 2 * reach {
+    return bookings.any(
+      (other, name) => other != turn and turn - reach <= other <= turn + reach and name == option
+    )
+  }
+
+  for other in turn - reach..turn + reach + 1 {
+    if other != turn and bookings.get(other) == option { return true }
+  }
+
+  false
 }

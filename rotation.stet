@@ -6,11 +6,11 @@
 
 pub module
 
-part bars, forgetting
+part bars, bookings, forgetting
 
 import json { Json }
 import ./audience { Audience, is_one_turn_later }
-import ./calendar { Calendar }
+import ./calendar { Calendar, has_booking_near }
 import ./curve { Responses }
 import ./outlook { Outlook }
 import ./search { Candidate }
@@ -40,6 +40,9 @@ pub type Problem =
   | duplicate_option(Text)
   | bad_reward(F64)
   | backward_turns(Size, Size)
+  | already_booked(Size)
+  | barred(Text)
+  | too_little_rest(Text)
 
 Problem is Shown {
   fn text(self) -> Text {
@@ -48,6 +51,9 @@ Problem is Shown {
       :duplicate_option(name) => "there's already an option named \"{name}\""
       :bad_reward(reward) => "a reward must be from -1e100 to 1e100, but this one is {reward}"
       :backward_turns(first, last) => "a bar can't end at turn {last}, before it starts at {first}"
+      :already_booked(turn) => "turn {turn} is already booked"
+      :barred(name) => "\"{name}\" is barred in that turn"
+      :too_little_rest(name) => "that turn wouldn't leave \"{name}\" its minimum rest"
     }
   }
 }
@@ -98,6 +104,14 @@ pub type Planner {
 }
   claim @options.values().sum(option => option.responses.count - option.spread.count)
     <= @old_spread.count
+  claim every _, calendar in @calendars { not calendar.is_empty() }
+  // Each booking is of an option that exists, and is a minimum rest from its other bookings.
+  claim every _, calendar in @calendars {
+    every turn, name in calendar.bookings {
+      @options.get(name) is some(option)
+        and not has_booking_near(calendar.bookings, name, turn, option.min_rest)
+    }
+  }
   claim every pub method except [record, record_choice, skip_turn] { keeps_rests(old self, self) }
   claim every pub method {
     @lookahead == old @lookahead and @exploration == old @exploration
@@ -150,8 +164,8 @@ pub fn Planner.add_option(edit self, name: Str, min_rest: Size = 0, full_rest: S
   }
 }
 
-// Removes an option and forgets its rewards. Its rests are still counted, so if it's added again,
-// it isn't chosen too soon.
+// Removes an option, forgets its rewards and cancels its bookings. Its rests are still counted and
+// its bars stay, so if it's added again, it isn't chosen too soon or where it's barred.
 pub fn Planner.remove_option(edit self, name: Str) fails Problem {
   claim fails == not (old @options).has(name)
   claim if succeeds { @min_rest(name) is none } else { identical(self, old self) }
@@ -163,6 +177,8 @@ pub fn Planner.remove_option(edit self, name: Str) fails Problem {
 
   if not @options.has(name) { fail :unknown_option(name) }
   @options.retain((other, _) => other != name)
+  for _, edit calendar in @calendars { calendar.cancel_all(name) }
+  @calendars.retain((_, calendar) => not calendar.is_empty())
 }
 
 // Returns an audience's next choice and the rotation that it begins. Planning changes nothing, so

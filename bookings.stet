@@ -1,0 +1,50 @@
+// Books an option for one of an audience's turns. The coming turn is 0, and a booking stays with
+// its turn as that draws near.
+
+part of rotation
+
+// A later bar, or a use that was off the plan, can stop a booking from being kept. Plans ignore it
+// for as long as that's so.
+pub data Booking { turn: Size, option: Text, can_be_kept: Bool }
+
+// Books an option for a turn. The other bookings all count against it, even if they can't be kept.
+pub fn Planner.book(edit self, audience: Str, option: Str, turn: Size) fails Problem {
+  min_rest = @min_rest(option) else fail :unknown_option(option)
+  if @booked(audience, turn) is not none { fail :already_booked(turn) }
+  if @is_barred(audience, option, turn) { fail :barred(option) }
+  is_crowded = @calendars.get(audience) is some(others)
+    and has_booking_near(others.bookings, option, others.now + turn, min_rest)
+  if is_crowded or not @has_rested_by(audience, option, turn) { fail :too_little_rest(option) }
+  @calendars.get_or_insert(audience, Calendar()).book(option, turn)
+}
+
+// Cancels the booking for a turn, if there is one.
+pub fn Planner.cancel_booking(edit self, audience: Str, turn: Size) {
+  edit calendar = @calendars.get(audience) else return
+  calendar.cancel(turn)
+  if calendar.is_empty() { @calendars.swap_remove(audience) }
+}
+
+// Returns an audience's bookings, soonest first.
+pub fn Planner.bookings(self, audience: Str) -> List<Booking> {
+  calendar = @calendars.get(audience) else return []
+  calendar.bookings.keys().sorted().map(stored => {
+    turn = stored - calendar.now
+    option = calendar.bookings[stored]
+    Booking { turn, option, can_be_kept: @can_keep(audience, option, turn) }
+  })
+}
+
+fn Planner.booked(self, audience: Str, turn: Size) -> Str? {
+  (try @calendars.get(audience)).booked(turn)
+}
+
+fn Planner.can_keep(self, audience: Str, option: Str, turn: Size) -> Bool {
+  @has_rested_by(audience, option, turn) and not @is_barred(audience, option, turn)
+}
+
+// Whether an option exists, and its minimum rest fits between the audience's last use and a turn.
+fn Planner.has_rested_by(self, audience: Str, option: Str, turn: Size) -> Bool {
+  min_rest = @min_rest(option) else return false
+  if @rest(audience, option) is some(rest) { rest + turn >= min_rest } else { true }
+}
