@@ -48,3 +48,23 @@ fn Planner.has_rested_by(self, audience: Str, option: Str, turn: Size) -> Bool {
   min_rest = @min_rest(option) else return false
   if @rest(audience, option) is some(rest) { rest + turn >= min_rest } else { true }
 }
+
+// Returns the option that's booked for a turn, if that booking can be kept.
+fn Planner.due(self, audience: Str, turn: Size) -> Str? {
+  option = try @booked(audience, turn)
+  if @can_keep(audience, option, turn) { option } else { none }
+}
+
+// Returns the turns in which each option is due, of those that are near enough to bear on a plan.
+fn Planner.due_turns(self, audience: Str) -> Map<Text, List<Size>> {
+  var turns = Map<Text, List<Size>>()
+  calendar = @calendars.get(audience) else return turns
+  for stored, option in calendar.bookings {
+    turn = stored - calendar.now
+    if turn < @lookahead + @options[option].min_rest and @can_keep(audience, option, turn) {
+      turns.get_or_insert(option, []).push(turn)
+    }
+  }
+
+  turns
+}

@@ -338,12 +338,14 @@ fn Planner.candidates(self, audience: Str) -> List<Candidate> {
   doubt = Doubt(@spreads(), @exploration)
   outlooks = List.filled_by(@options.size, index => @options.value_at(index).outlook(doubt))
   range = outlook.range_of(outlooks)
+  due = List.filled_by(@lookahead, turn => @due(audience, turn))
+  due_turns = @due_turns(audience)
   List.filled_by(@options.size, index => {
     rest = @rest(audience, @options.key_at(index))
     Candidate {
       min_rest: @options.value_at(index).min_rest,
       rest,
-      closed_turns: @closed_turns(audience, @options.key_at(index)),
+      closed_turns: @closed_turns(audience, @options.key_at(index), due, due_turns),
       is_newcomer: rest is none and not outlooks[index].has_responses(),
       first_scores: List.filled_by(
         @lookahead,
@@ -355,11 +357,21 @@ fn Planner.candidates(self, audience: Str) -> List<Candidate> {
 }
 
 // Returns the turns of the lookahead in which an option can't be used, however long it has rested.
-fn Planner.closed_turns(self, audience: Str, option: Str) -> List<Size> {
+// A booked turn is closed to all the other options, so the search has to pick the one that's due.
+fn Planner.closed_turns(
+  self,
+  audience: Str,
+  option: Str,
+  due: [Str?],
+  due_turns: Map<Text, List<Size>>,
+) -> List<Size> {
   var closed = List<Size>()
   if not @barred.has(option) and not @calendars.has(audience) { return closed }
   for turn in 0..@lookahead {
-    if @is_barred(audience, option, turn) { closed.push(turn) }
+    is_taken = due[turn] is some(other) and other != option
+    is_saved = due_turns.get(option) is some(booked)
+      and booked.any(later => turn < later <= turn + @options[option].min_rest)
+    if is_taken or is_saved or @is_barred(audience, option, turn) { closed.push(turn) }
   }
 
   closed

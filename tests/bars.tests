@@ -125,5 +125,7 @@ const earlier_save = `{"options":{"fish":{"stet_version":2,"min_rest":2,"full_re
 test "an earlier save opens with no bars or bookings, and is written back as it was" {
   planner = json.decode<Planner>(earlier_save)
   expect planner == canteen() and json.encode(planner) == earlier_save
-  for audience in ["ann", "bob"] { expect menu(planner, audience) == usual }
+  for audience in ["ann", "bob"] {
+    expect menu(planner, audience) == usual and planner.bookings(audience) == []
+  }
 }

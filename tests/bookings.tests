@@ -1,6 +1,6 @@
 import json
 import rotation { Planner, Problem }
-import ./canteen { canteen, reopened }
+import ./canteen { canteen, menu, reopened, usual }
 
 // A booking that can't be kept is in parentheses.
 fn listed(planner: Planner, audience: Str) -> Text {
@@ -13,6 +13,80 @@ fn listed(planner: Planner, audience: Str) -> Text {
       }
     })
     .join(", ")
+}
+
+test "a booking is planned for its turn as that draws near, until it's cancelled" {
+  var planner = canteen()
+  planner.book("ann", "fish", 2)
+  expect menu(planner, "ann") == "pasta soup fish pasta soup" and menu(planner, "bob") == usual
+
+  planner.record_choice("ann", "pasta")
+  expect listed(planner, "ann") == "fish 1" and menu(planner, "ann") == "soup fish pasta soup fish"
+
+  planner.cancel_booking("ann", 1)
+  expect listed(planner, "ann") == "" and menu(planner, "ann") == usual
+}
+
+test "an option is saved for a booking beyond the lookahead, or if that leaves turns empty" {
+  var planner = canteen()
+  planner.book("ann", "fish", 5)
+  expect menu(planner, "ann") == "pasta fish pasta soup pasta"
+
+  for dish in ["pasta", "soup"] { planner.bar("bob", dish) }
+  planner.book("bob", "fish", 2)
+  expect menu(planner, "bob") == "- - fish - -"
+}
+
+test "an option is saved for just as long as its minimum rest, however far off its booking is" {
+  min_rest = each(5, 1000, 1 << 55)
+  var planner = Planner()
+  planner.add_option("feast", min_rest)
+  planner.book("ann", "feast", min_rest)
+  planner.book("bob", "feast", min_rest + 1)
+  expect menu(planner, "ann") == "- - - - -" and menu(planner, "bob") == "feast - - - -"
+}
+
+test "plans ignore a booking for as long as it can't be kept" {
+  var planner = canteen()
+  planner.book("ann", "fish", 2)
+  planner.bar_for_everyone("fish")
+  expect listed(planner, "ann") == "(fish 2)"
+    and menu(planner, "ann") == "pasta soup pasta soup pasta"
+
+  planner.lift_bar_for_everyone("fish")
+  expect listed(planner, "ann") == "fish 2" and menu(planner, "ann") == "pasta soup fish pasta soup"
+
+  planner.record_choice("ann", "fish")
+  expect listed(planner, "ann") == "(fish 1)"
+    and menu(planner, "ann") == "pasta soup pasta fish pasta"
+}
+
+test "a booked turn counts in the total, at the rest that its option would have" {
+  var planner = Planner(lookahead: 2, exploration: 0.0)
+  planner.add_option("pizza", full_rest: 1)
+  planner.add_option("salad")
+  for (dish, reward) in [("pizza", 10.0), ("pizza", 2.0), ("salad", 6.0)] {
+    planner.record("tom", dish, reward)
+  }
+
+  expect menu(planner, "ann") == "pizza salad"
+  planner.book("ann", "pizza", 1)
+  expect menu(planner, "ann") == "salad pizza"
+}
+
+test "a save keeps bars and bookings, and a booking comes ahead of a newcomer" {
+  var planner = canteen()
+  planner.bar("ann", "fish")
+  planner.book("bob", "soup", 0)
+  planner.book("bob", "fish", 2)
+  planner = reopened(planner)
+  expect menu(planner, "ann") == "pasta soup pasta soup pasta"
+  expect menu(planner, "bob") == "soup pasta fish pasta soup"
+
+  planner.remove_option("fish")
+  planner.add_option("fish", min_rest: 2)
+  expect listed(planner, "bob") == "soup 0" and planner.plan("bob").next == :use("soup")
+  expect menu(planner, "ann") == "pasta soup pasta soup pasta"
 }
 
 test "a booking is refused for a booked turn, a bar, a minimum rest or an unknown option" {
