@@ -183,3 +183,38 @@ test "a save whose bars or bookings couldn't have been made is refused" {
 
   expect json.try_decode<Planner>(json.encode(planner).replace(good, bad)) is none
 }
+
+type Dish = fish | pasta | soup
+type Diner = ann | bob
+type Turn = Int where 0 <= it <= 9
+type Event = book(Diner, Dish, Turn) | follow_plan(Diner, i8)
+
+test "whoever follows the plans is served every booking that was accepted" (events: List<Event>) {
+  var planner = canteen(), promised = Map<(Diner, Int), Dish>(), turns = [0, 0]
+  last_turns = List.filled(10, [Event.follow_plan(:ann, 5), Event.follow_plan(:bob, 5)])
+    .flat_map(both => copy both)
+  for event in events + last_turns {
+    match event {
+      :book(diner, dish, turn) => {
+        planner.book(diner.name, dish.name, turn) catch _ { continue }
+        expect promised.put((diner, turns[Int(diner)] + turn), dish) is none
+      }
+      :follow_plan(diner, reward) => {
+        next = planner.plan(diner.name).next
+        if promised.swap_remove((diner, turns[Int(diner)])) is some(dish) {
+          expect next == :use(dish.name)
+        }
+
+        if next is :use(name) {
+          planner.record(diner.name, name, F64(reward))
+        } else {
+          planner.skip_turn(diner.name)
+        }
+
+        turns[Int(diner)] += 1
+      }
+    }
+  }
+
+  expect promised.is_empty()
+}

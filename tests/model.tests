@@ -1,6 +1,7 @@
 // Compares the planner with a slow model that keeps every report and tries every rotation.
+import json
 import random
-import rotation { Curve, Planner }
+import rotation { Booking, Curve, Planner }
 
 data Response { rest: Int, reward: F64 }
 data Option { name: Text, min_rest: Int, full_rest: Int, responses: List<Response> = [] }
@@ -10,11 +11,18 @@ type History = List<Text>
 
 const empty = "-"
 
+// These number their turns from the start of a history, and are kept after they've passed. A bar
+// with no audience is for everyone.
+data Bar { audience: Text?, option: Text, first: Int = 0, last: Int = Int.max_value() }
+data Booked { audience: Text, option: Text, turn: Int }
+
 data Model {
   lookahead: Int,
   exploration: F64,
   options: List<Option> = [],
   histories: Map<Text, History> = Map.of_pairs([("ann", []), ("bob", [])]),
+  bars: List<Bar> = [],
+  bookings: List<Booked> = [],
 }
 
 fn Option.rest(self, history: [Text]) -> Int? {
@@ -65,16 +73,69 @@ fn Model.scores(self, planner: Planner) -> List<List<F64>> {
   })
 }
 
+fn Model.is_barred(self, audience: Str, option: Str, turn: Int) -> Bool {
+  @bars.any(
+    bar => bar.option == option
+      and (bar.audience is none or bar.audience == audience)
+      and bar.first <= turn <= bar.last
+  )
+}
+
+// Whether an option would have its minimum rest in a turn, if it weren't used after this history.
+fn Option.is_rested(self, history: [Text], turn: Int) -> Bool {
+  last = history.find_last_where(name => name == @name) else return true
+  turn - last - 1 >= @min_rest
+}
+
+fn Model.listed(self, audience: Str) -> List<Booking> {
+  history = @histories[audience]
+  coming = @bookings.filter(booked => booked.audience == audience and booked.turn >= history.size)
+  coming.sorted_by(booked => booked.turn).map(booked => Booking {
+    turn: booked.turn - history.size,
+    option: booked.option,
+    can_be_kept: not @is_barred(audience, booked.option, booked.turn)
+      and @options.any(
+        option => option.name == booked.option and option.is_rested(history, booked.turn)
+      ),
+  })
+}
+
+// Whether an option may come next, after a history that ends with the rotation so far.
+fn Model.may_use(self, audience: Str, option: Option, history: [Text]) -> Bool {
+  turn = history.size - @histories[audience].size
+  kept = @listed(audience).filter(booking => booking.can_be_kept)
+  if kept.first_where(booking => booking.turn == turn) is some(booking) {
+    return booking.option == option.name
+  }
+
+  would_spoil = kept.any(booking => {
+    booking.option == option.name
+      and booking.turn > turn
+      and booking.turn - turn - 1 < option.min_rest
+  })
+
+  option.is_rested(history, history.size)
+    and not @is_barred(audience, option.name, history.size)
+    and not would_spoil
+}
+
 data Rotation { names: List<Text> = [], starts_with_newcomer: Bool = false, total: F64 = 0.0 }
 
 fn Rotation.empty_turns(self) -> Int { @names.count(name => name == empty) }
 
-// Lists every rotation that keeps to the minimum rests, and leaves no turn empty that needn't be.
-fn Model.rotations(self, scores: [List<F64>], history: [Text], turns: Int) -> List<Rotation> {
+// Lists every rotation that keeps to the minimum rests, bars and bookings, and leaves no turn empty
+// that needn't be.
+fn Model.rotations(
+  self,
+  audience: Str,
+  scores: [List<F64>],
+  history: [Text],
+  turns: Int,
+) -> List<Rotation> {
   if turns == 0 { return [Rotation {}] }
   var firsts = List<Rotation>()
   for index, option in @options {
-    if option.rest(history) is some(rest) and rest < option.min_rest { continue }
+    if not @may_use(audience, option, history) { continue }
     firsts.push(Rotation {
       names: [option.name],
       starts_with_newcomer: option.responses.is_empty() and not history.has(option.name),
@@ -83,15 +144,17 @@ fn Model.rotations(self, scores: [List<F64>], history: [Text], turns: Int) -> Li
   }
 
   if firsts.is_empty() { firsts.push(Rotation { names: [empty] }) }
-  firsts.flat_map(first => @rotations(scores, history + first.names, turns - 1).map(later => {
-    Rotation { ..first, names: first.names + later.names, total: first.total + 0.9 * later.total }
-  }))
+  firsts.flat_map(
+    first => @rotations(audience, scores, history + first.names, turns - 1).map(later => {
+      Rotation { ..first, names: first.names + later.names, total: first.total + 0.9 * later.total }
+    })
+  )
 }
 
 fn Model.expect_best_plan(self, planner: Planner, audience: Str) {
   names: List<Text> =
     planner.plan(audience).rotation.map(choice => if choice is :use(name) { name } else { empty })
-  allowed = @rotations(@scores(planner), @histories[audience], @lookahead)
+  allowed = @rotations(audience, @scores(planner), @histories[audience], @lookahead)
   planned = allowed.first_where(other => other.names == names) else panic("the plan isn't allowed")
   best = allowed.min_by(
     other => (other.empty_turns(), not other.starts_with_newcomer, -other.total)
@@ -125,6 +188,7 @@ fn Model.expect_same_records(self, planner: Planner) {
 fn Model.add_random_option(edit self, edit planner: Planner, name: Str, edit rng: random.Rng) {
   if @options.find_where(option => option.name == name) is some(index) {
     @options.remove(index)
+    @bookings.retain(booked => booked.option != name)
     planner.remove_option(name)
   }
 
@@ -170,5 +234,86 @@ test "no rotation beats the plan, on the curves that the planner fitted" (seed: 
 
     model.expect_same_records(planner)
     for audience, _ in model.histories { model.expect_best_plan(planner, audience) }
+  }
+}
+
+// Books in both, or checks that the planner refuses for the model's reason.
+fn Model.book(edit self, edit planner: Planner, audience: Str, option: Option, wait: Size) {
+  history = @histories[audience]
+  turn = history.size + wait
+  others = @listed(audience)
+  is_crowded = others.any(other => {
+    other.option == option.name and (other.turn - wait).abs() - 1 < option.min_rest
+  })
+
+  if others.any(other => other.turn == wait) {
+    expect planner.book(audience, option.name, wait) fails :already_booked(_)
+  } else if @is_barred(audience, option.name, turn) {
+    expect planner.book(audience, option.name, wait) fails :barred(_)
+  } else if is_crowded or not option.is_rested(history, turn) {
+    expect planner.book(audience, option.name, wait) fails :too_little_rest(_)
+  } else {
+    planner.book(audience, option.name, wait)
+    @bookings.push(Booked { audience, option: option.name, turn })
+  }
+}
+
+// Bars, lifts, books or cancels in both.
+fn Model.restrict_at_random(edit self, edit planner: Planner, edit rng: random.Rng) {
+  audience = if rng.chance(0.8) { "ann" } else { "bob" }
+  option = rng.choice(@options) else return
+  name = option.name
+  wait = rng.below(rng.between(1, 16))
+  turn = @histories[audience].size + wait
+  match rng.below(24) {
+    0 => {
+      planner.bar(audience, name)
+      @bars.push(Bar { audience: audience, option: name })
+    }
+    1 => {
+      planner.bar_for_everyone(name)
+      @bars.push(Bar { audience: none, option: name })
+    }
+    2..=4 => {
+      planner.lift_bars(audience, name)
+      @bars.retain(bar => bar.audience != audience or bar.option != name)
+    }
+    5..=8 => {
+      planner.lift_bar_for_everyone(name)
+      @bars.retain(bar => bar.audience is not none or bar.option != name)
+    }
+    9..=14 => {
+      more = rng.below(4)
+      planner.bar_turns(audience, name, wait, wait + more)
+      @bars.push(Bar { audience: audience, option: name, first: turn, last: turn + more })
+    }
+    15 => {
+      planner.cancel_booking(audience, wait)
+      @bookings.retain(booked => booked.audience != audience or booked.turn != turn)
+    }
+    else => @book(edit planner, audience, option, wait)
+  }
+}
+
+test "with bars and bookings, no rotation beats the plan, and the lists agree" (seed: u32) {
+  var rng = random.new(seed)
+  (lookahead, options) = [(1, 6), (2, 6), (3, 6), (4, 5), (5, 3), (8, 2)][rng.below(6)]
+  var model = Model { lookahead, exploration: [0.0, 0.5, 3.0][rng.below(3)] }
+  var planner = Planner(lookahead, model.exploration)
+  for name in 0..options { model.add_random_option(edit planner, "{name}", edit rng) }
+  for _ in 0..20 {
+    for _ in 0..rng.below(4) { model.take_random_turn(edit planner, edit rng) }
+    for _ in 0..rng.below(10) { model.restrict_at_random(edit planner, edit rng) }
+    if rng.chance(0.2) {
+      model.add_random_option(edit planner, "{rng.below(options)}", edit rng)
+    }
+
+    if rng.chance(0.2) { planner = json.decode<Planner>(json.encode(planner)) }
+
+    model.expect_same_records(planner)
+    for audience, _ in model.histories {
+      expect planner.bookings(audience) == model.listed(audience)
+      model.expect_best_plan(planner, audience)
+    }
   }
 }

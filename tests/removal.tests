@@ -83,6 +83,8 @@ type Event =
   | remove(Dish)
   | serve(Diner, Dish, Reward)
   | skip(Diner)
+  | bar(Diner, Dish, ShortRest, ShortRest)
+  | book(Diner, Dish, ShortRest)
   | save
 
 // An event that the planner refuses is passed over. `unheard` is a dish whose responses never come.
@@ -94,6 +96,8 @@ fn apply(edit planner: Planner, event: Event, unheard: Dish? = none) {
       :serve(diner, dish, _) if dish == unheard => _ = planner.record_choice(diner.name, dish.name)
       :serve(diner, dish, reward) => planner.record(diner.name, dish.name, reward)
       :skip(diner) => planner.skip_turn(diner.name)
+      :bar(diner, dish, first, last) => planner.bar_turns(diner.name, dish.name, first, last)
+      :book(diner, dish, turn) => planner.book(diner.name, dish.name, turn)
       :save => planner = json.decode<Planner>(json.encode(planner))
     }
   } catch Problem(_) {}
