@@ -134,8 +134,8 @@ fn Search.best_after(self, picks: [Pick]) -> Outcome {
     }
   }
 
-  outcomes.min_by(outcome => (outcome.empty_turns, not outcome.has_debut, -outcome.score))
-    else panic("there are moves")
+  at = outcomes.find_min_by(outcome => (outcome.empty_turns, not outcome.has_debut, -outcome.score))
+  outcomes.swap_remove(at else panic("there are moves"))
 }
 
 // Returns the moves that are worth trying next, best first. With n turns left those are the n best:
