@@ -35,6 +35,18 @@ pub fn Planner.bookings(self, audience: Str) -> List<Booking> {
   })
 }
 
+fn cancel_everywhere(edit calendars: Map<Text, Calendar>, option: Str) {
+  claim every _, calendar in calendars { not calendar.is_empty() }
+  claim every audience, calendar in calendars {
+    (old calendars).get(audience) is some(was) and every turn, name in calendar.bookings {
+      name != option and was.bookings.get(turn) == name
+    }
+  }
+
+  for _, edit calendar in calendars { calendar.cancel_all(option) }
+  calendars.retain((_, calendar) => not calendar.is_empty())
+}
+
 fn Planner.booked(self, audience: Str, turn: Size) -> Str? {
   (try @calendars.get(audience)).booked(turn)
 }
@@ -51,15 +63,28 @@ fn Planner.has_rested_by(self, audience: Str, option: Str, turn: Size) -> Bool {
 
 // Returns the option that's booked for a turn, if that booking can be kept.
 fn Planner.due(self, audience: Str, turn: Size) -> Str? {
+  claim every option: Text { (result == option) == @is_due(audience, option, turn) }
+
   option = try @booked(audience, turn)
   if @can_keep(audience, option, turn) { option } else { none }
 }
 
 // Returns the turns in which each option is due, of those that are near enough to bear on a plan.
 fn Planner.due_turns(self, audience: Str) -> Map<Text, List<Size>> {
+  claim @are_due_turns(audience, result)
+
   var turns = Map<Text, List<Size>>()
   calendar = @calendars.get(audience) else return turns
   for stored, option in calendar.bookings {
+    invariant every name: Text {
+      every turn: Size {
+        (turns.get(name) is some(listed) and listed.has(turn))
+          == (not _rest.has(calendar.now + turn)
+            and @is_due(audience, name, turn)
+            and turn < @lookahead + @options[name].min_rest)
+      }
+    }
+
     turn = stored - calendar.now
     if turn < @lookahead + @options[option].min_rest and @can_keep(audience, option, turn) {
       turns.get_or_insert(option, []).push(turn)
@@ -67,4 +92,36 @@ fn Planner.due_turns(self, audience: Str) -> Map<Text, List<Size>> {
   }
 
   turns
+}
+
+// Whether an option is booked for a turn, isn't barred in it, and will have rested by then since
+// the audience last had it.
+spec fn Planner.is_due(self, audience: Str, option: Str, turn: Size) -> Bool {
+  @booked(audience, turn) == option
+    and not @is_barred(audience, option, turn)
+    and @is_rested(audience, option, [], turn)
+}
+
+// Whether using an option in a turn would leave it short of its minimum rest when it's due.
+spec fn Planner.is_saved(self, audience: Str, option: Str, turn: Size) -> Bool {
+  min_rest = @min_rest(option) else return false
+  any later: Size {
+    turn < later and later - turn - 1 < min_rest and @is_due(audience, option, later)
+  }
+}
+
+spec fn Planner.are_due_turns(self, audience: Str, turns: Map<Text, List<Size>>) -> Bool {
+  every option: Text {
+    every turn: Size {
+      (turns.get(option) is some(listed) and listed.has(turn))
+        == (@is_due(audience, option, turn) and turn < @lookahead + @options[option].min_rest)
+    }
+  }
+}
+
+// Nothing else has a call on a turn in which an option is due, since bookings are a rest apart.
+proof fn due_is_open(planner: Planner, audience: Str, turn: Size) {
+  claim every option: Text {
+    if planner.is_due(audience, option, turn) { not planner.is_closed(audience, option, turn) }
+  }
 }

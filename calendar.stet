@@ -69,7 +69,7 @@ pub fn Calendar.pass_turn(edit self) {
 
 // Whether an option is booked for another turn that's no further than `reach` from a stored one.
 pub fn has_booking_near(bookings: Map<Int, Text>, option: Str, turn: Int, reach: Size) -> Bool {
-  proved require 0 <= turn <= (1 << 57)
+  require 0 <= turn <= (1 << 57)
 
   claim never panics
   claim result == any other, name in bookings {
@@ -85,6 +85,10 @@ pub fn has_booking_near(bookings: Map<Int, Text>, option: Str, turn: Int, reach:
   }
 
   for other in turn - reach..turn + reach + 1 {
+    invariant every done, name in bookings {
+      if done != turn and turn - reach <= done < other { name != option }
+    }
+
     if other != turn and bookings.get(other) == option { return true }
   }
 

@@ -176,9 +176,8 @@ pub fn Planner.remove_option(edit self, name: Str) fails Problem {
   claim identical(@audiences, old @audiences) and keeps_other_options(old self, self, name)
 
   if not @options.has(name) { fail :unknown_option(name) }
+  cancel_everywhere(edit @calendars, name)
   @options.retain((other, _) => other != name)
-  for _, edit calendar in @calendars { calendar.cancel_all(name) }
-  @calendars.retain((_, calendar) => not calendar.is_empty())
 }
 
 // Returns an audience's next choice and the rotation that it begins. Planning changes nothing, so
@@ -193,12 +192,43 @@ pub fn Planner.plan(self, audience: Str) -> Plan {
     }
   }
 
-  picks = search.best_rotation(@candidates(audience), @lookahead)
+  claim every turn, choice in result.rotation {
+    every option: Text {
+      if @is_due(audience, option, turn) { choice == :use(option) }
+    }
+  }
+
+  candidates = @candidates(audience)
+  picks = search.best_rotation(candidates, @lookahead)
   rotation = picks.map(pick => if pick is some(index) {
     Choice.use(@options.key_at(index))
   } else {
     Choice.none_ready
   })
+
+  prove every turn in 0..@lookahead {
+    every index in 0..@options.size {
+      search.is_ready(candidates, picks, turn, index)
+        == (@is_rested(audience, @options.key_at(index), rotation, turn)
+          and not @is_closed(audience, @options.key_at(index), turn))
+    }
+  }
+
+  prove every turn in 0..@lookahead {
+    if picks[turn] is some(index) { not @is_closed(audience, @options.key_at(index), turn) }
+  }
+
+  prove every turn in 0..@lookahead {
+    every option: Text {
+      if @is_due(audience, option, turn) {
+        @is_rested(audience, option, rotation, turn)
+          and not @is_closed(audience, option, turn)
+          and rotation[turn] == :use(option)
+      }
+    }
+  } by {
+    due_is_open(self, audience, turn)
+  }
 
   Plan { next: rotation[0], rotation }
 }
@@ -335,6 +365,12 @@ fn Planner.candidates(self, audience: Str) -> List<Candidate> {
       and candidate.rest == @rest(audience, @options.key_at(index))
   }
 
+  claim every index, candidate in result {
+    every turn in 0..@lookahead {
+      candidate.closed_turns.has(turn) == @is_closed(audience, @options.key_at(index), turn)
+    }
+  }
+
   doubt = Doubt(@spreads(), @exploration)
   outlooks = List.filled_by(@options.size, index => @options.value_at(index).outlook(doubt))
   range = outlook.range_of(outlooks)
@@ -365,21 +401,46 @@ fn Planner.closed_turns(
   due: [Str?],
   due_turns: Map<Text, List<Size>>,
 ) -> List<Size> {
+  proved require @options.has(option) and @are_due_turns(audience, due_turns)
+  proved require due.size == @lookahead and every turn, name in due {
+    every other: Text { (name == other) == @is_due(audience, other, turn) }
+  }
+
+  claim every turn in 0..@lookahead { result.has(turn) == @is_closed(audience, option, turn) }
+
   var closed = List<Size>()
   if not @barred.has(option) and not @calendars.has(audience) { return closed }
   for turn in 0..@lookahead {
+    invariant every done in closed { done < turn }
+    invariant every done in 0..turn { closed.has(done) == @is_closed(audience, option, done) }
+
     is_taken = due[turn] is some(other) and other != option
     is_saved = due_turns.get(option) is some(booked)
       and booked.any(later => turn < later <= turn + @options[option].min_rest)
+    prove is_saved == @is_saved(audience, option, turn)
+    prove if due[turn] is some(other) { @is_due(audience, other, turn) }
+    prove is_taken == any other: Text { other != option and @is_due(audience, other, turn) }
     if is_taken or is_saved or @is_barred(audience, option, turn) { closed.push(turn) }
   }
 
   closed
 }
 
+spec fn Planner.is_closed(self, audience: Str, option: Str, turn: Size) -> Bool {
+  @is_barred(audience, option, turn)
+    or @is_saved(audience, option, turn)
+    or any other: Text { other != option and @is_due(audience, other, turn) }
+}
+
+spec fn Planner.is_ready(self, audience: Str, option: Str, rotation: [Choice], turn: Size) -> Bool {
+  @is_rested(audience, option, rotation, turn)
+    and not @is_barred(audience, option, turn)
+    and not @is_saved(audience, option, turn)
+}
+
 // Whether an option exists and will have had its minimum rest by a turn of a rotation, both since
 // the audience last had it and since each earlier turn that uses it.
-spec fn Planner.is_ready(self, audience: Str, option: Str, rotation: [Choice], turn: Int) -> Bool {
+spec fn Planner.is_rested(self, audience: Str, option: Str, rotation: [Choice], turn: Int) -> Bool {
   min_rest = @min_rest(option) else return false
   (if @rest(audience, option) is some(rest) { rest + turn >= min_rest } else { true })
     and every earlier, choice in rotation {
