@@ -9,17 +9,49 @@ pub data Booking { turn: Size, option: Text, can_be_kept: Bool }
 
 // Books an option for a turn. The other bookings all count against it, even if they can't be kept.
 pub fn Planner.book(edit self, audience: Str, option: Str, turn: Size) fails Problem {
+  claim if not (old @options).has(option) {
+    fails :unknown_option(_)
+  } else if (old self).booked(audience, turn) is not none {
+    fails :already_booked(_)
+  } else if (old self).is_barred(audience, option, turn) {
+    fails :barred(_)
+  } else if not (old self).has_room(audience, option, turn) {
+    fails :too_little_rest(_)
+  } else {
+    succeeds and @is_due(audience, option, turn)
+  }
+
+  claim if fails { identical(self, old self) }
+  claim every other: Size {
+    other == turn or @booked(audience, other) == (old self).booked(audience, other)
+  }
+
+  claim keeps_own_bars(old self, self, audience) and changes_only_calendar(old self, self, audience)
+
   min_rest = @min_rest(option) else fail :unknown_option(option)
   if @booked(audience, turn) is not none { fail :already_booked(turn) }
   if @is_barred(audience, option, turn) { fail :barred(option) }
   is_crowded = @calendars.get(audience) is some(others)
     and has_booking_near(others.bookings, option, others.now + turn, min_rest)
+  prove if @calendars.get(audience) is some(others) {
+    every stored, name in others.bookings { @booked(audience, stored - others.now) == name }
+  }
+
+  prove @has_room(audience, option, turn)
+    == (not is_crowded and @has_rested_by(audience, option, turn))
   if is_crowded or not @has_rested_by(audience, option, turn) { fail :too_little_rest(option) }
   @calendars.get_or_insert(audience, Calendar()).book(option, turn)
 }
 
 // Cancels the booking for a turn, if there is one.
 pub fn Planner.cancel_booking(edit self, audience: Str, turn: Size) {
+  claim @booked(audience, turn) is none
+  claim every other: Size {
+    other == turn or @booked(audience, other) == (old self).booked(audience, other)
+  }
+
+  claim keeps_own_bars(old self, self, audience) and changes_only_calendar(old self, self, audience)
+
   edit calendar = @calendars.get(audience) else return
   calendar.cancel(turn)
   if calendar.is_empty() { @calendars.swap_remove(audience) }
@@ -27,6 +59,16 @@ pub fn Planner.cancel_booking(edit self, audience: Str, turn: Size) {
 
 // Returns an audience's bookings, soonest first.
 pub fn Planner.bookings(self, audience: Str) -> List<Booking> {
+  claim every at in 1..result.size { result[at - 1].turn < result[at].turn }
+  claim every booking in result {
+    @booked(audience, booking.turn) == booking.option
+      and booking.can_be_kept == @is_due(audience, booking.option, booking.turn)
+  }
+
+  claim every turn: Size {
+    @booked(audience, turn) is none or any booking in result { booking.turn == turn }
+  }
+
   calendar = @calendars.get(audience) else return []
   calendar.bookings.keys().sorted().map(stored => {
     turn = stored - calendar.now
@@ -37,6 +79,22 @@ pub fn Planner.bookings(self, audience: Str) -> List<Booking> {
 
 fn cancel_everywhere(edit calendars: Map<Text, Calendar>, option: Str) {
   claim every _, calendar in calendars { not calendar.is_empty() }
+  claim every audience: Text {
+    every turn: Size {
+      was = (old calendars).get(audience)?.booked(turn)
+      calendars.get(audience)?.booked(turn) == if was == option { none } else { was }
+    }
+  }
+
+  claim every audience: Text {
+    every name: Text {
+      every turn: Size {
+        (calendars.get(audience) is some(calendar) and calendar.is_barred(name, turn))
+          == ((old calendars).get(audience) is some(was) and was.is_barred(name, turn))
+      }
+    }
+  }
+
   claim every audience, calendar in calendars {
     (old calendars).get(audience) is some(was) and every turn, name in calendar.bookings {
       name != option and was.bookings.get(turn) == name
@@ -107,6 +165,21 @@ spec fn Planner.is_saved(self, audience: Str, option: Str, turn: Size) -> Bool {
   min_rest = @min_rest(option) else return false
   any later: Size {
     turn < later and later - turn - 1 < min_rest and @is_due(audience, option, later)
+  }
+}
+
+// Whether an option's minimum rest fits after the audience's last use, and between a turn and each
+// of the option's bookings.
+spec fn Planner.has_room(self, audience: Str, option: Str, turn: Size) -> Bool {
+  min_rest = @min_rest(option) else return false
+  @is_rested(audience, option, [], turn) and every other: Size {
+    if @booked(audience, other) == option { max(other - turn, turn - other) - 1 >= min_rest }
+  }
+}
+
+spec fn keeps_bookings(before: Planner, after: Planner, audience: Str) -> Bool {
+  every turn: Size {
+    after.booked(audience, turn) == before.booked(audience, turn)
   }
 }
 

@@ -32,9 +32,7 @@ pub fn Calendar.is_empty(self) -> Bool {
 }
 
 pub fn Calendar.is_barred(self, option: Str, turn: Size) -> Bool {
-  @barred.has(option)
-    or (@barred_spans.get(option) is some(spans)
-      and spans.any(span => span.first <= @now + turn <= span.last))
+  @barred.has(option) or (@barred_spans.get(option) is some(spans) and covers(spans, @now + turn))
 }
 
 pub fn Calendar.bar(edit self, option: Str) { @barred.add(option) }
@@ -60,12 +58,48 @@ pub fn Calendar.cancel(edit self, turn: Size) { @bookings.swap_remove(@now + tur
 pub fn Calendar.cancel_all(edit self, option: Str) { @bookings.retain((_, name) => name != option) }
 
 pub fn Calendar.pass_turn(edit self) {
+  claim every option: Text {
+    every turn: Size {
+      if turn < (1 << 56) {
+        @is_barred(option, turn) == (old self).is_barred(option, turn + 1)
+      }
+    }
+  }
+
   @bookings.swap_remove(@now)
   now = @now + 1
-  for _, edit spans in @barred_spans { spans.retain(span => span.last >= now) }
-  @barred_spans.retain((_, spans) => not spans.is_empty())
+  drop_passed(edit @barred_spans, now)
   @now = now
 }
+
+fn drop_passed(edit barred: Map<Text, List<Span>>, now: Int) {
+  claim every _, spans in barred {
+    not spans.is_empty() and every span in spans { span.last >= now }
+  }
+
+  claim every option: Text {
+    every turn: Int {
+      if turn >= now {
+        (barred.get(option) is some(spans) and covers(spans, turn))
+          == ((old barred).get(option) is some(was) and covers(was, turn))
+      }
+    }
+  }
+
+  for _, edit spans in barred { keep_from(edit spans, now) }
+  barred.retain((_, spans) => not spans.is_empty())
+}
+
+fn keep_from(edit spans: List<Span>, now: Int) {
+  claim every span in spans { span.last >= now }
+  claim every turn: Int {
+    if turn >= now { covers(spans, turn) == covers(old spans, turn) }
+  }
+
+  spans.retain(span => span.last >= now)
+}
+
+fn covers(spans: [Span], turn: Int) -> Bool { spans.any(span => span.first <= turn <= span.last) }
 
 // Whether an option is booked for another turn that's no further than `reach` from a stored one.
 pub fn has_booking_near(bookings: Map<Int, Text>, option: Str, turn: Int, reach: Size) -> Bool {

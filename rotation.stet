@@ -113,6 +113,20 @@ pub type Planner {
     }
   }
   claim every pub method except [record, record_choice, skip_turn] { keeps_rests(old self, self) }
+  claim every pub method except [bar_for_everyone, lift_bar_for_everyone] {
+    identical(@barred, old @barred)
+  }
+  claim every pub method except [
+    bar,
+    bar_turns,
+    lift_bars,
+    book,
+    cancel_booking,
+    remove_option,
+    record,
+    record_choice,
+    skip_turn,
+  ] { identical(@calendars, old @calendars) }
   claim every pub method {
     @lookahead == old @lookahead and @exploration == old @exploration
   }
@@ -131,6 +145,8 @@ pub fn Planner.new(lookahead: Lookahead = 5, exploration: Exploration = 0.5) -> 
   claim every audience: Text {
     every option: Text { result.rest(audience, option) is none }
   }
+
+  claim result.barred.is_empty() and result.calendars.is_empty()
 
   Planner { options: Map(), audiences: Map(), old_spread: Spread(), lookahead, exploration }
 }
@@ -174,6 +190,13 @@ pub fn Planner.remove_option(edit self, name: Str) fails Problem {
   }
 
   claim identical(@audiences, old @audiences) and keeps_other_options(old self, self, name)
+  claim every audience: Text { keeps_own_bars(old self, self, audience) }
+  claim every audience: Text {
+    every turn: Size {
+      was = (old self).booked(audience, turn)
+      @booked(audience, turn) == if was == name { none } else { was }
+    }
+  }
 
   if not @options.has(name) { fail :unknown_option(name) }
   cancel_everywhere(edit @calendars, name)
@@ -299,6 +322,7 @@ pub fn Planner.skip_turn(edit self, audience: Str) {
   }
 
   claim keeps_other_audiences(old self, self, audience) and identical(@options, old @options)
+  claim calendar_advanced(old self, self, audience)
 
   @audiences.get_or_insert(audience, Audience()).skip_turn()
   @advance_calendar(audience)
@@ -332,6 +356,9 @@ pub proof fn saves_read_back(planner: Planner, receipt: Receipt) {
 }
 
 fn Planner.advance_calendar(edit self, audience: Str) {
+  claim calendar_advanced(old self, self, audience)
+  claim identical(self, Planner { ..old self, calendars: @calendars })
+
   edit calendar = @calendars.get(audience) else return
   calendar.pass_turn()
   if calendar.is_empty() { @calendars.swap_remove(audience) }
@@ -459,6 +486,33 @@ spec fn took_turn(before: Planner, after: Planner, audience: Str, option: Str) -
         or is_one_turn_later(before.rest(audience, other), after.rest(audience, other))
     })
     and keeps_other_audiences(before, after, audience)
+    and calendar_advanced(before, after, audience)
+}
+
+// The audience's bars and bookings are each a turn nearer, and nobody else's have moved.
+spec fn calendar_advanced(before: Planner, after: Planner, audience: Str) -> Bool {
+  keeps_other_calendars(before, after, audience)
+    and after.booked(audience, 1 << 56) is none
+    and every turn: Size {
+      if turn < (1 << 56) {
+        after.booked(audience, turn) == before.booked(audience, turn + 1) and every option: Text {
+          after.has_own_bar(audience, option, turn)
+            == before.has_own_bar(audience, option, turn + 1)
+        }
+      }
+    }
+}
+
+// No curve, rest or bar for everyone changes, and nor does another audience's calendar.
+spec fn changes_only_calendar(before: Planner, after: Planner, audience: Str) -> Bool {
+  identical(after, Planner { ..before, calendars: after.calendars })
+    and keeps_other_calendars(before, after, audience)
+}
+
+spec fn keeps_other_calendars(before: Planner, after: Planner, audience: Str) -> Bool {
+  every other: Text {
+    other == audience or identical(after.calendars.get(other), before.calendars.get(other))
+  }
 }
 
 spec fn keeps_other_audiences(before: Planner, after: Planner, audience: Str) -> Bool {
