@@ -9,6 +9,13 @@ internal type Call =
   | record_choice(Text, Text)
   | record_response(Receipt, F64)
   | skip_turn(Text)
+  | bar(Text, Text)
+  | bar_turns(Text, Text, Size, Size)
+  | lift_bars(Text, Text)
+  | bar_for_everyone(Text)
+  | lift_bar_for_everyone(Text)
+  | book(Text, Text, Size)
+  | cancel_booking(Text, Size)
 
 // Two planners get the same calls, except that one is never told an option's responses. Once that
 // option is removed, nothing is left to tell them apart, so all their later plans are the same.
@@ -53,6 +60,34 @@ fn call_both(edit told: Planner, edit untold: Planner, option: Str, call: Call) 
       told.skip_turn(audience)
       untold.skip_turn(audience)
     }
+    :bar(audience, name) => {
+      told.bar(audience, name) catch _ {}
+      untold.bar(audience, name) catch _ {}
+    }
+    :bar_turns(audience, name, first, last) => {
+      told.bar_turns(audience, name, first, last) catch _ {}
+      untold.bar_turns(audience, name, first, last) catch _ {}
+    }
+    :lift_bars(audience, name) => {
+      told.lift_bars(audience, name) catch _ {}
+      untold.lift_bars(audience, name) catch _ {}
+    }
+    :bar_for_everyone(name) => {
+      told.bar_for_everyone(name) catch _ {}
+      untold.bar_for_everyone(name) catch _ {}
+    }
+    :lift_bar_for_everyone(name) => {
+      told.lift_bar_for_everyone(name) catch _ {}
+      untold.lift_bar_for_everyone(name) catch _ {}
+    }
+    :book(audience, name, turn) => {
+      told.book(audience, name, turn) catch _ {}
+      untold.book(audience, name, turn) catch _ {}
+    }
+    :cancel_booking(audience, turn) => {
+      told.cancel_booking(audience, turn)
+      untold.cancel_booking(audience, turn)
+    }
   }
 }
 
@@ -89,7 +124,7 @@ spec fn are_same(a: Planner, b: Planner) -> Bool {
     and identical(a.options.entry_list(), b.options.entry_list())
 }
 
-// Whether two planners are the same in everything but what they keep under one option's name.
+// Whether two planners are the same in everything but what they've learned of one option.
 spec fn agree_apart_from(a: Planner, b: Planner, option: Str) -> Bool {
   identical(a, Planner { ..b, options: a.options })
     and entries_agree(a.options.entry_list(), b.options.entry_list(), option)
@@ -99,7 +134,9 @@ type Entry = MapEntry<Text, Option>
 
 spec fn entries_agree(a: [Entry], b: [Entry], option: Str) -> Bool {
   a.size == b.size and every at in 0..a.size {
-    a[at].key == b[at].key and (a[at].key == option or identical(a[at].value, b[at].value))
+    a[at].key == b[at].key
+      and a[at].value.min_rest == b[at].value.min_rest
+      and (a[at].key == option or identical(a[at].value, b[at].value))
   }
 }
 

@@ -6,7 +6,7 @@
 
 pub module
 
-part bars, bookings, forgetting
+part bars, bookings, following, forgetting
 
 import json { Json }
 import ./audience { Audience, is_one_turn_later }
