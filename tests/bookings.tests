@@ -218,3 +218,25 @@ test "whoever follows the plans is served every booking that was accepted" (even
 
   expect promised.is_empty()
 }
+
+test "one audience's bars and bookings change no curve, no rest and no other audience's plans" (
+  steps: List<(Dish, Turn, Turn, i8)>,
+) {
+  var plain = canteen()
+  plain.book("bob", "fish", 7)
+  var restricted = copy plain
+  for (dish, first, last, reward) in steps {
+    restricted.book("ann", dish.name, last) catch _ {}
+    restricted.bar_turns("ann", dish.name, first, last) catch _ {
+      restricted.cancel_booking("ann", first)
+    }
+
+    diner = if reward % 2 == 0 { "ann" } else { "bob" }
+    plain.record(diner, dish.name, F64(reward))
+    restricted.record(diner, dish.name, F64(reward))
+
+    expect restricted.curve(dish.name)?.steps == plain.curve(dish.name)?.steps
+    expect restricted.rest("ann", "fish") == plain.rest("ann", "fish")
+    for other in ["bob", "cy"] { expect restricted.plan(other) == plain.plan(other) }
+  }
+}
