@@ -33,29 +33,76 @@ Time is counted in turns, and each audience has its own. Every choice that you r
 
 All audiences teach the same curves. If their tastes differ, give each its own planner.
 
+## Bars and bookings
+A **bar** keeps an option out of plans, and a **booking** puts it in one turn. This canteen uses both:
+
+```stet
+import choices/rotation { Planner }
+
+fn print_week(canteen: Planner, diner: Str) {
+  week = canteen.plan(diner).rotation.map(choice => if choice is :use(dish) { dish } else { "-" })
+  Console.print("{diner}: {week.join(" ")}")
+}
+
+fn main() {
+  var canteen = Planner()
+  dishes = [("fish", 2, 9.0), ("beef", 1, 8.0), ("pasta", 1, 6.0), ("soup", 1, 3.0)]
+  for (dish, min_rest, rating) in dishes {
+    canteen.add_option(dish, min_rest)
+    canteen.record("tom", dish, rating)
+  }
+
+  // It's Monday, which is turn 0.
+  canteen.bar("ann", "beef")  // Ann is a vegetarian.
+  canteen.bar("ann", "fish")
+  canteen.bar_turns("bob", "beef", first: 0, last: 1)  // Bob wants no beef until Wednesday.
+  print_week(canteen, "ann")  // ann: pasta soup pasta soup pasta
+  print_week(canteen, "bob")  // bob: fish pasta beef fish beef
+
+  canteen.book("bob", "fish", turn: 4)  // Friday is fish day, so Thursday can't be.
+  print_week(canteen, "bob")  // bob: fish pasta beef pasta fish
+
+  canteen.bar_for_everyone("pasta")  // It's sold out, and keeps its curve.
+  print_week(canteen, "ann")  // ann: soup - soup - soup
+}
+```
+Turns are numbered from the audience's coming one, which is 0. A bar or a booking stays with its turns as they draw near, and is gone once they've passed, whatever you reported.
+
+An option is **ready** in a turn if it's rested, isn't barred and isn't being saved for a booking. It's saved whenever a use would leave it short of its minimum rest in the booked turn, even if that's beyond the lookahead, or a turn is left empty.
+
+A barred option keeps its curve, goes on resting and can still be reported. A later bar, or a use that you report off the plan, can stop a booking from being kept. Plans ignore it for as long as that's so, but it still counts when another booking is checked.
+
 ## Calls
 | Call | What it does |
 |-|-|
 | `Planner(lookahead: 5, exploration: 0.5)` | Plans 1 to 8 turns ahead. More `exploration` tries doubtful options and rests more often, and 0 trusts the curves as they are. |
 | `add_option(name, min_rest: 0, full_rest: none)` | Adds an option. After `full_rest` turns it counts as fully recovered. That's `min_rest + 100` unless you say. Recovery beyond the full rest is never learned, so give a longer one if the option may still be recovering by then. An option in a save keeps the one that it has. |
-| `remove_option(name)` | Removes an option and forgets its rewards. Its rests are still counted. Each call goes through all the options. |
+| `remove_option(name)` | Removes an option, forgets its rewards and cancels its bookings. Its rests are still counted, and its bars apply if it's added again. Each call goes through all the options and bookings. |
 | `plan(audience)` | Returns `next`, and the `rotation` that it begins. Each is `:use(name)` or `:none_ready`. It changes nothing, so report what you do, and plan again each turn. |
 | `record(audience, option, reward)` | Reports a choice and its response. The reward can be in any unit, from -1e100 to 1e100. |
 | `record_choice(audience, option)` | Reports a choice now, and returns a receipt for its response. |
 | `record_response(receipt, reward)` | Reports that response later. Report each once, since a receipt that's reported twice counts twice. Report "no click" too, as 0. |
 | `skip_turn(audience)` | Lets a turn pass with nothing chosen. |
+| `bar(audience, option)`, `bar_for_everyone(option)` | Bar an option until you lift the bar. Everyone includes future audiences. Bars add up, and barring twice is no error. |
+| `bar_turns(audience, option, first, last)` | Bars it from a first turn to a last, both included. It fails with `:backward_turns` if the last is before the first. |
+| `lift_bars(audience, option)`, `lift_bar_for_everyone(option)` | Lift all of the audience's own bars on the option, or just the bar for everyone. Lifting what isn't there is no error. |
+| `book(audience, option, turn)` | Books a turn. It fails with the first that applies of `:already_booked`, `:barred` and `:too_little_rest`. The minimum rest has to fit after the audience's last use, and on both sides between this and its other bookings of the option. |
+| `cancel_booking(audience, turn)` | Cancels that turn's booking, if it has one. |
+| `bookings(audience)` | Lists them soonest first, each with its `turn`, its `option` and whether it `can_be_kept`. |
 | `rest(audience, option)`, `min_rest(option)` | Return the rest so far (none if it was never used), and the minimum (none for an unknown option). |
 | `curve(option)` | Returns the fitted curve, or none before any response. Read it with `reward_at(rest)` or `steps`. |
 
-A report, an addition, a removal or `curve` fails with a `Problem` for an unknown option, a duplicate one or a bad reward. To keep a planner or a receipt between runs, use `json.encode(planner)` and `json.decode<Planner>(text)`. Decoding refuses an option whose responses are missing, a number that's out of range, responses beyond an option's full rest, and counts that don't add up. A save has no checksum, so other damage, such as a changed reward, goes unnoticed.
+A report, an addition, a removal, a bar, a lift, a booking or `curve` fails with a `Problem` for an unknown option, a duplicate one, a bad reward or a reason above, and then changes nothing. To keep a planner or a receipt between runs, use `json.encode(planner)` and `json.decode<Planner>(text)`. Decoding refuses an option whose responses are missing, a number that's out of range, responses beyond an option's full rest, counts that don't add up, and bookings that are too close together or of an unknown option. A save has no checksum, so other damage, such as a changed reward, goes unnoticed.
+
+Saves keep bars and bookings, and every earlier save opens with none. A planner that has none is saved just as before, so a save that has had them all cut out opens too. **Don't go back to the release before bars and bookings once you use them:** it opens such a save, and drops them without a word.
 
 An old save, whose options have no `stet_version`, still opens. If it lacks an option's responses, that option has no curve. Its rewards count toward exploration as one lot, until any option that had some of them is removed, whether before the save or after. Then none of them counts toward exploration, though they stay in the other options' curves. So the cure for a wild reward, below, works on an old save too. Releases that wrote old saves can't read new ones.
 
 ## How it decides
-Each curve is the closest fit to the responses that never falls (isotonic regression). For planning, a rest with few responses gets a bonus, which shrinks as more come in. An option with no responses is assumed to recover from the worst of the others' scores to the best. Of the rotations that keep the minimum rests, the planner picks by these, in order:
+Each curve is the closest fit to the responses that never falls (isotonic regression). For planning, a rest with few responses gets a bonus, which shrinks as more come in. An option with no responses is assumed to recover from the worst of the others' scores to the best. Of the rotations that keep the minimum rests, the bars and the bookings, the planner picks by these, in order:
 1. The fewest empty turns.
 2. Starting with a newcomer, which is an option with no responses that this audience has never had.
-3. The highest total, counting each turn as 0.9 of the one before. This also decides which of several newcomers goes first.
+3. The highest total, counting each turn as 0.9 of the one before. A booked turn counts too, at the rest that its option would have. This also decides which of several newcomers goes first.
 
 It uses no clock and no randomness.
 
@@ -68,30 +115,38 @@ Three things can leave it no better than taking the options in order, or worse:
 
 A plan for 1,000 options took under 1 ms, or 10 ms with a lookahead of 8. For 100,000 options it took under 0.1 s, even with most of them resting. It takes longer as options get responses at more rests: with 101 each, the most that the default allows from the minimum rest on, those times were 4 ms, 16 ms and 1 s. A report took under 1 µs. Removing 40,000 options one by one took over 3 s.
 
+With 100,000 options, each booked and barred for some turns, a plan took under 0.1 s, and each of that audience's reports about 1 ms. Bars that leave only a few options for the last turns make the search try more, since a poor choice can then be the best, and the worst that was found took 70 ms with a lookahead of 8. Making or reading back a booking takes longer as its minimum rest and the audience's bookings both grow: 100,000 with a minimum rest of 1,000 took 1 s in all. Listing 100,000 bookings of one option that also had 100,000 separate bars took 3 s.
+
 ## What's proved
 These hold for every call that doesn't panic, on a new planner or one that was read from a save.
-- No option is planned before its minimum rest has passed, counting both the reported choices and the rotation's own earlier turns.
+- No option is planned in a turn in which it's barred, or before its minimum rest has passed, counting both the reported choices and the rotation's own earlier turns. That holds for a booked one too.
+- A plan has each booking that can be kept in its turn, and doesn't use an option while it's being saved for one.
+- If you follow an audience's plans, an accepted booking is planned when its turn comes, whatever other calls are made, unless they cancel it, bar its option in that turn or remove it. That's proved with reports made by `record_choice` and `record_response`.
 - A turn is `:none_ready` exactly when no option is ready.
 - Planning ends, with a choice for each turn of the lookahead that you set. No index or number in its search goes out of range. That isn't proved of the fitting and scoring that come before the search.
-- However many options there are, the search tries no more of them in a turn than there are turns left to plan. How long that takes is only tested.
+- However many options there are, the search tries no more of them in a turn than there are turns left to plan, and at most 28 others. How long that takes is only tested.
 - A fitted curve never falls as rest grows, whether you read it by `reward_at` or by `steps`. It counts all of its option's responses, and if their means already rise from each rest to the next, its steps are just those means. Working out a mean of several responses is only tested.
 - Each call that reports a response counts it once, for its own option, at the rest that its choice had. A first use, or a rest beyond the full one, counts as the full rest. That's the one you gave, or else `min_rest + 100` (`min_rest` if that would pass 2^56).
 - Adding, removing or responding to an option leaves the other options' settings and responses alone.
 - Once an option is removed, the planner holds just what it would if that option's responses had never been reported, whatever other calls were made. That's proved of responses since the planner was made or read, with reports made by `record_choice` and `record_response`.
 - A reported choice sets that option's rest to 0, and adds one to the audience's other rests. A skipped turn adds one to them all. Neither changes another audience's rests, and no other call changes anyone's.
+- A bar, a lift, a booking or a cancellation changes just the bars or the booking that it names, and no curve or rest. A choice or a skip brings that audience's bars and bookings one turn nearer, and nobody else's. A removal cancels its option's bookings, and no others, and lifts no bar. None is kept once its turns have passed.
+- A booking is refused exactly when one of its reasons applies, and with the first. A bar or a lift is refused exactly when its option is unknown or its turns are backward. One that's refused changes nothing.
+- The list of bookings has them all, soonest first, and says rightly whether each can be kept.
 - A report is refused exactly when its option is unknown or its reward is out of range. A report, an addition or a removal that's refused changes nothing.
 - A saved planner or receipt reads back the same, with the options in the same order.
 
 ## What's only tested
 - That a curve is the closest fit, against the textbook formula, and that each step is the mean of its responses.
-- That no rotation beats the plan, by the order above. A model keeps every report, works out the scores from the fitted curves, and lists every rotation, from 6 options over 3 turns to 2 options over 8. The order of ties is tested against a full search on made-up scores.
+- That no rotation beats the plan, by the order above. A model keeps every report, works out the scores from the fitted curves, and lists every rotation, from 6 options over 3 turns to 2 options over 8, with and without bars and bookings. The order of ties is tested against a full search on made-up scores.
 - That it learns: it rests a favorite, copes with noise, and tries new and unlucky options. With the default settings, it beats playing in order on six playlists that have songs to spare.
 - That a removal forgets rewards when reports are made by `record`, which calls `record_choice` and `record_response`, or a new save comes in between, and that the later plans are then the same.
+- That one audience's bars and bookings change no other audience's plans, and that followed plans serve each booking when reports are made by `record`.
 - That an old save is still read, and how its rewards count toward exploration.
 - That a new save is refused if an option's responses, or any other field that an old save has, are left out.
-- That a plan for 100,000 options, with none, some or all of them resting, takes under 10 s.
+- That a plan for 100,000 options, with none, some or all of them resting, takes under 10 s, and that booking and barring them all, saving and planning takes under 20 s.
 
 ## What's checked at run time
 - A save is checked as it's decoded. It's proved that no call leaves a planner in a state that those checks refuse.
-- `lookahead`, `exploration` and the rests that you pass. One that's out of range, such as a negative rest, panics.
+- `lookahead`, `exploration` and the rests and turns that you pass. One that's out of range, such as a negative rest or turn, panics.
 - Indexes and number ranges in fitting and scoring, and that no count of turns or responses passes 2^56.

@@ -240,3 +240,27 @@ test "one audience's bars and bookings change no curve, no rest and no other aud
     for other in ["bob", "cy"] { expect restricted.plan(other) == plain.plan(other) }
   }
 }
+
+test "the canteen in README.md" {
+  var planner = Planner()
+  for (dish, min_rest, rating) in [
+    ("fish", 2, 9.0),
+    ("beef", 1, 8.0),
+    ("pasta", 1, 6.0),
+    ("soup", 1, 3.0),
+  ] {
+    planner.add_option(dish, min_rest)
+    planner.record("tom", dish, rating)
+  }
+
+  for dish in ["beef", "fish"] { planner.bar("ann", dish) }
+  planner.bar_turns("bob", "beef", first: 0, last: 1)
+  expect menu(planner, "ann") == "pasta soup pasta soup pasta"
+  expect menu(planner, "bob") == "fish pasta beef fish beef"
+
+  planner.book("bob", "fish", turn: 4)
+  expect menu(planner, "bob") == "fish pasta beef pasta fish"
+
+  planner.bar_for_everyone("pasta")
+  expect menu(planner, "ann") == "soup - soup - soup"
+}
