@@ -200,7 +200,7 @@ pub fn Planner.remove_option(edit self, name: Str) fails Problem {
 
   if not @options.has(name) { fail :unknown_option(name) }
   cancel_everywhere(edit @calendars, name)
-  @options.retain((other, _) => other != name)
+  drop_option(edit @options, name)
 }
 
 // Returns an audience's next choice and the rotation that it begins. Planning changes nothing, so
@@ -353,6 +353,17 @@ pub fn Planner.curve(self, option: Str) -> Curve? fails Problem {
 pub proof fn saves_read_back(planner: Planner, receipt: Receipt) {
   claim json.is_copy(json.try_decode<Planner>(json.encode(planner)), planner)
   claim json.try_decode<Receipt>(json.encode(receipt)) == receipt
+}
+
+fn drop_option(edit options: Map<Text, Option>, name: Str) {
+  claim every other: Text {
+    other == name or identical(options.get(other), (old options).get(other))
+  }
+
+  claim options.values().sum(option => option.responses.count - option.spread.count)
+    <= (old options).values().sum(option => option.responses.count - option.spread.count)
+
+  options.retain((other, _) => other != name)
 }
 
 fn Planner.advance_calendar(edit self, audience: Str) {
