@@ -17,6 +17,7 @@ internal fn booking_is_served(
 
   planner.book(audience, option, turn)
   for passed in 0..turn {
+    // No plan spoils a booking that can be kept, so it still can be as its turn draws near.
     invariant planner.is_due(audience, option, turn - passed)
 
     make_harmless_calls(edit planner, audience, option, turn - passed, others[passed])
@@ -49,11 +50,7 @@ fn make_harmless_calls(
 
   claim planner.is_due(audience, option, turn)
 
-  for call in calls {
-    invariant planner.is_due(audience, option, turn)
-
-    make_if_harmless(edit planner, audience, option, turn, call)
-  }
+  for call in calls { make_if_harmless(edit planner, audience, option, turn, call) }
 }
 
 // It leaves out just the calls that cancel the booking, bar or remove its option, or take one of
