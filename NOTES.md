@@ -1,7 +1,7 @@
 # Notes
 
 ## Open questions about the spec
-None.
+**Should a booking stand in the way of a longer minimum rest?** The ticket allows any new minimum, at once, and keeps the option's bookings. But a booking that's then short of rest would break rule 1 if it were served, and rule 11 if it weren't. So that change is refused, and the refusal names a booking to cancel. The other way would be to accept it and let the booking go unserved, which needs a new exception to rule 11.
 
 ## Rules that must always hold
 1. No option is chosen in a turn in which it's barred, or before its minimum rest has passed, now or later in the planned rotation, booked or not.
@@ -17,6 +17,9 @@ None.
 11. If the plans are followed, every accepted booking is served on its turn, unless it's cancelled, or its option is barred or removed.
 12. One audience's bars and bookings change no curve, no rest and no other audience's plans.
 13. A bar or a booking stays with its turns as they draw near. Once they've passed it's gone, and takes no room in a save.
+14. An audience's bookings of one option are a minimum rest apart, whether or not they can be kept.
+15. Changing a minimum rest changes no curve, full rest, bar or booking, nobody's rests and no other option's settings.
+16. After a minimum rest is changed, plans are those of a planner that had the new minimum and the same full rest from the start, and was told the same choices and responses.
 
 ## Other rules that a user would notice
 - Rest is counted in the audience's own turns, and not by the clock. A caller who wants days takes or skips one turn a day.
@@ -37,3 +40,7 @@ None.
 - A removed option is unknown, so its bars can't be lifted until it's added again.
 - Booking an option again for the same turn is refused as already booked.
 - An audience can have bars and bookings before its first report.
+- A longer minimum rest is refused if it wouldn't fit between an audience's last use and a booking that can be kept. One that's barred or already short of rest doesn't stop it, so lifting the bar may not bring that booking back.
+- It's also refused if it wouldn't fit between two of an audience's bookings of the option. Both count even if they can't be kept, as they do against a new booking, since a lifted bar would otherwise leave two that can't both be served.
+- That refusal names one booking that would be short of rest, which is the soonest of its audience's. There may be others.
+- A shorter minimum rest can bring back a booking that a use off the plan had spoiled.
