@@ -180,6 +180,13 @@ pub fn Planner.add_option(edit self, name: Str, min_rest: Size = 0, full_rest: S
   }
 }
 
+// Changes an option's minimum rest, at once and for all audiences, counting from the uses that are
+// already reported. Its full rest stays as it is.
+pub fn Planner.set_min_rest(edit self, option: Str, min_rest: Size) fails Problem {
+  if not @options.has(option) { fail :unknown_option(option) }
+  @options[option].min_rest = min_rest
+}
+
 // Removes an option, forgets its rewards and cancels its bookings. Its rests are still counted and
 // its bars stay, so if it's added again, it isn't chosen too soon or where it's barred.
 pub fn Planner.remove_option(edit self, name: Str) fails Problem {

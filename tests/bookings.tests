@@ -1,19 +1,6 @@
 import json
 import rotation { Planner, Problem }
-import ./canteen { canteen, menu, reopened, usual }
-
-// A booking that can't be kept is in parentheses.
-fn listed(planner: Planner, audience: Str) -> Text {
-  planner.bookings(audience)
-    .map(booking => {
-      if booking.can_be_kept {
-        "{booking.option} {booking.turn}"
-      } else {
-        "({booking.option} {booking.turn})"
-      }
-    })
-    .join(", ")
-}
+import ./canteen { canteen, listed, menu, reopened, usual }
 
 test "a booking is planned for its turn as that draws near, until it's cancelled" {
   var planner = canteen()

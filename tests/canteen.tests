@@ -1,4 +1,4 @@
-// The planner that the tests of bars and bookings start from.
+// The planner that the tests of bars, bookings and changed minimum rests start from.
 import json
 import rotation { Planner }
 
@@ -20,6 +20,19 @@ pub fn menu(planner: Planner, audience: Str) -> Text {
   planner.plan(audience).rotation
     .map(choice => if choice is :use(name) { name } else { "-" })
     .join(" ")
+}
+
+// A booking that can't be kept is in parentheses.
+pub fn listed(planner: Planner, audience: Str) -> Text {
+  planner.bookings(audience)
+    .map(booking => {
+      if booking.can_be_kept {
+        "{booking.option} {booking.turn}"
+      } else {
+        "({booking.option} {booking.turn})"
+      }
+    })
+    .join(", ")
 }
 
 pub fn reopened(planner: Planner) -> Planner { json.decode<Planner>(json.encode(planner)) }

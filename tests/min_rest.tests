@@ -1,0 +1,114 @@
+// Changes an option's minimum rest.
+import json
+import rotation { Planner, Step }
+import sim
+import tasks
+import ./canteen { canteen, listed, menu, reopened, usual }
+
+test "a minimum rest can be made longer or shorter, and the curve is kept" {
+  var planner = canteen()
+  planner.set_min_rest("fish", 4)
+  expect planner.min_rest("fish") == 4
+  expect planner.curve("fish")?.steps == [Step { rest: 102, reward: 9.0, responses: 1 }]
+  expect menu(planner, "ann") == "pasta fish pasta soup pasta"
+
+  planner.set_min_rest("fish", 0)
+  expect menu(planner, "ann") == "fish fish fish fish fish"
+}
+
+test "a longer minimum counts from a use that's already reported" {
+  var planner = canteen()
+  for dish in ["fish", "pasta", "soup"] { planner.record_choice("ann", dish) }
+  expect planner.plan("ann").next == :use("fish")
+
+  planner.set_min_rest("fish", 4)
+  expect planner.rest("ann", "fish") == 2 and menu(planner, "ann") == "pasta soup pasta fish pasta"
+}
+
+test "a shorter minimum counts from a use that's already reported" {
+  var planner = canteen()
+  planner.record_choice("ann", "fish")
+  planner.set_min_rest("fish", 1)
+  expect menu(planner, "ann") == "pasta fish pasta fish pasta"
+}
+
+test "new minimums apply to every audience, and a save keeps them" {
+  var planner = canteen()
+  dishes = ["fish", "pasta", "soup"]
+  for dish in dishes { planner.set_min_rest(dish, 5) }
+  if each(false, true) { planner = reopened(planner) }
+  expect dishes.all(dish => planner.min_rest(dish) == 5)
+  expect menu(planner, "ann") == "fish pasta soup - -"
+    and menu(planner, "tom") == "- - - fish pasta"
+}
+
+test "the same minimum changes nothing, and an unknown or removed option is refused" {
+  var planner = canteen()
+  save = json.encode(planner)
+  planner.set_min_rest("fish", 2)
+  expect json.encode(planner) == save
+  expect planner.set_min_rest("cake", 1) fails :unknown_option("cake")
+  expect json.encode(planner) == save
+
+  planner.remove_option("soup")
+  expect planner.set_min_rest("soup", 1) fails :unknown_option("soup")
+}
+
+test "an option keeps its bars and bookings, and is saved for as long as its new minimum" {
+  var planner = canteen()
+  planner.bar("ann", "fish")
+  planner.book("bob", "fish", 3)
+  expect menu(planner, "bob") == usual
+
+  planner.set_min_rest("fish", 3)
+  expect menu(planner, "ann") == "pasta soup pasta soup pasta"
+  expect menu(planner, "bob") == "pasta soup pasta fish pasta"
+    and listed(planner, "bob") == "fish 3"
+}
+
+test "the full rest stays as it is, even if it's now shorter than the minimum" {
+  var planner = canteen()
+  receipt = planner.record_choice("bob", "fish")
+  planner.set_min_rest("fish", 200)
+  planner.record_response(receipt, 7.0)
+  planner.record("ann", "fish", 8.0)
+  expect planner.curve("fish")?.steps == [Step { rest: 102, reward: 8.0, responses: 3 }]
+}
+
+test "a receipt from before the change counts at its own rest, even one below the new minimum" {
+  var planner = canteen()
+  receipt = planner.record_choice("tom", "fish")
+  planner.set_min_rest("fish", 4)
+  planner.record_response(receipt, 5.0)
+  expect planner.curve("fish")?.steps.first() == Step { rest: 2, reward: 5.0, responses: 1 }
+}
+
+test "an option keeps its place in the order that settles ties" {
+  var planner = Planner(lookahead: 1, exploration: 0.0)
+  for drink in ["tea", "coffee"] { planner.add_option(drink) }
+  for drink in ["tea", "coffee"] { planner.record("tom", drink, 5.0) }
+  expect menu(planner, "ann") == "tea"
+
+  planner.set_min_rest("tea", 1)
+  expect menu(planner, "ann") == "tea"
+}
+
+test "the longest minimum rest can be set" {
+  var planner = canteen()
+  planner.set_min_rest("fish", 1 << 56)
+  expect menu(reopened(planner), "tom") == "pasta soup pasta soup pasta"
+}
+
+test "a minimum that's out of range panics, as it does when an option is added" {
+  sim.allow_panics(1)
+  min_rest = each(-1, (1 << 56) + 1)
+  is_added = each(false, true)
+  expect tasks.isolated(() => {
+    var planner = canteen()
+    if is_added {
+      planner.add_option("cake", min_rest)
+    } else {
+      planner.set_min_rest("fish", min_rest)
+    }
+  }) fails tasks.StopReport { .. }
+}
