@@ -119,6 +119,20 @@ fn Planner.has_rested_by(self, audience: Str, option: Str, turn: Size) -> Bool {
   if @rest(audience, option) is some(rest) { rest + turn >= min_rest } else { true }
 }
 
+// Returns the turn of an audience's soonest booking that stands in the way of a new minimum rest.
+// One that can't be kept has nothing to lose. But it still has to be a rest apart from the others,
+// or lifting a bar could leave two that can't both be served.
+fn Planner.first_in_the_way(self, audience: Str, option: Str, min_rest: Size) -> Size? {
+  turns = (try @calendars.get(audience)).booked_turns(option)
+  for at, turn in turns {
+    is_crowded = at > 0 and turn - turns[at - 1] - 1 < min_rest
+    is_too_soon = @rest(audience, option) is some(rest) and rest + turn < min_rest
+    if is_crowded or (is_too_soon and @can_keep(audience, option, turn)) { return turn }
+  }
+
+  none
+}
+
 // Returns the option that's booked for a turn, if that booking can be kept.
 fn Planner.due(self, audience: Str, turn: Size) -> Str? {
   claim every option: Text { (result == option) == @is_due(audience, option, turn) }

@@ -51,6 +51,17 @@ pub fn Calendar.lift_bars(edit self, option: Str) {
 
 pub fn Calendar.booked(self, turn: Size) -> Str? { @bookings.get(@now + turn) }
 
+// Returns the turns that an option is booked for, soonest first.
+pub fn Calendar.booked_turns(self, option: Str) -> List<Size> {
+  var turns = List<Size>()
+  for stored, name in @bookings {
+    if name == option { turns.push(stored - @now) }
+  }
+
+  turns.sort()
+  turns
+}
+
 pub fn Calendar.book(edit self, option: Str, turn: Size) { @bookings[@now + turn] = option }
 
 pub fn Calendar.cancel(edit self, turn: Size) { @bookings.swap_remove(@now + turn) }

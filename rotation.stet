@@ -43,6 +43,7 @@ pub type Problem =
   | already_booked(Size)
   | barred(Text)
   | too_little_rest(Text)
+  | booking_in_the_way(Text, Size)
 
 Problem is Shown {
   fn text(self) -> Text {
@@ -54,6 +55,8 @@ Problem is Shown {
       :already_booked(turn) => "turn {turn} is already booked"
       :barred(name) => "\"{name}\" is barred in that turn"
       :too_little_rest(name) => "that turn wouldn't leave \"{name}\" its minimum rest"
+      :booking_in_the_way(audience, turn) =>
+        "the booking for \"{audience}\" in turn {turn} would be short of that minimum rest"
     }
   }
 }
@@ -181,9 +184,18 @@ pub fn Planner.add_option(edit self, name: Str, min_rest: Size = 0, full_rest: S
 }
 
 // Changes an option's minimum rest, at once and for all audiences, counting from the uses that are
-// already reported. Its full rest stays as it is.
+// already reported. Its full rest stays as it is. A minimum that a booking leaves no room for is
+// refused, with that booking's audience and turn.
 pub fn Planner.set_min_rest(edit self, option: Str, min_rest: Size) fails Problem {
-  if not @options.has(option) { fail :unknown_option(option) }
+  current = @min_rest(option) else fail :unknown_option(option)
+  if min_rest > current {
+    for audience, _ in @calendars {
+      if @first_in_the_way(audience, option, min_rest) is some(turn) {
+        fail :booking_in_the_way(audience, turn)
+      }
+    }
+  }
+
   @options[option].min_rest = min_rest
 }
 

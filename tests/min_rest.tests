@@ -1,6 +1,6 @@
 // Changes an option's minimum rest.
 import json
-import rotation { Planner, Step }
+import rotation { Planner, Problem, Step }
 import sim
 import tasks
 import ./canteen { canteen, listed, menu, reopened, usual }
@@ -112,3 +112,69 @@ test "a minimum that's out of range panics, as it does when an option is added" 
     }
   }) fails tasks.StopReport { .. }
 }
+
+test "a minimum that would spoil a booking is refused, until that booking is cancelled" {
+  var planner = canteen()
+  planner.book("ann", "fish", 0)
+  planner.book("bob", "fish", 4)
+  planner.record_choice("bob", "fish")
+  planner.skip_turn("bob")
+  before = planner
+  expect planner.set_min_rest("fish", 4) fails :booking_in_the_way("bob", 2)
+  expect planner == before
+
+  planner.set_min_rest("fish", 3)
+  expect listed(planner, "bob") == "fish 2" and planner.plan("bob").rotation[2] == :use("fish")
+
+  planner.cancel_booking("bob", 2)
+  planner.set_min_rest("fish", 4)
+  expect listed(planner, "ann") == "fish 0"
+}
+
+test "a minimum that wouldn't fit between two bookings is refused, even if one is barred" {
+  var planner = canteen()
+  for turn in [20, 5, 1, 16] { planner.book("ann", "fish", turn) }
+  barred = each(0, 1, 5)
+  planner.bar_turns("ann", "fish", first: barred, last: barred)
+  before = planner
+  expect planner.set_min_rest("fish", each(4, 1 << 56)) fails :booking_in_the_way("ann", 5)
+  expect planner == before
+
+  planner.set_min_rest("fish", 3)
+  planner.lift_bars("ann", "fish")
+  expect listed(reopened(planner), "ann") == "fish 1, fish 5, fish 16, fish 20"
+}
+
+test "bookings of other options, or for different audiences, aren't too close together" {
+  var planner = canteen()
+  planner.book("ann", "fish", 1)
+  planner.book("bob", "fish", 2)
+  for turn in [0, 2, 3] { planner.book("ann", "soup", turn) }
+  planner.set_min_rest("fish", 1 << 56)
+  expect menu(planner, "ann") == "soup fish soup soup pasta"
+}
+
+test "a barred booking doesn't stop a longer minimum, and isn't served short of it" {
+  var planner = canteen()
+  planner.record_choice("ann", "fish")
+  planner.book("ann", "fish", 2)
+  planner.bar_for_everyone("fish")
+  planner.set_min_rest("fish", 3)
+  planner.lift_bar_for_everyone("fish")
+  expect listed(planner, "ann") == "(fish 2)"
+  expect menu(planner, "ann") == "pasta soup pasta fish pasta"
+}
+
+test "a booking that's already spoiled doesn't stop a longer minimum, and a shorter one mends it" {
+  var planner = canteen()
+  planner.book("ann", "fish", 2)
+  planner.record_choice("ann", "fish")
+  planner.set_min_rest("fish", 9)
+  expect listed(planner, "ann") == "(fish 1)"
+
+  planner.set_min_rest("fish", 1)
+  expect listed(planner, "ann") == "fish 1" and planner.plan("ann").rotation[1] == :use("fish")
+}
+
+expect "{Problem.booking_in_the_way("ann", 5)}"
+  == `the booking for "ann" in turn 5 would be short of that minimum rest`
