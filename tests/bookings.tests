@@ -174,7 +174,7 @@ test "a save whose bars or bookings couldn't have been made is refused" {
 type Dish = fish | pasta | soup
 type Diner = ann | bob
 type Turn = Int where 0 <= it <= 9
-type Event = book(Diner, Dish, Turn) | follow_plan(Diner, i8)
+type Event = book(Diner, Dish, Turn) | set_min_rest(Dish, Turn) | follow_plan(Diner, i8)
 
 test "whoever follows the plans is served every booking that was accepted" (events: List<Event>) {
   var planner = canteen(), promised = Map<(Diner, Int), Dish>(), turns = [0, 0]
@@ -186,6 +186,7 @@ test "whoever follows the plans is served every booking that was accepted" (even
         planner.book(diner.name, dish.name, turn) catch _ { continue }
         expect promised.put((diner, turns[Int(diner)] + turn), dish) is none
       }
+      :set_min_rest(dish, min_rest) => planner.set_min_rest(dish.name, min_rest) catch _ {}
       :follow_plan(diner, reward) => {
         next = planner.plan(diner.name).next
         if promised.swap_remove((diner, turns[Int(diner)])) is some(dish) {

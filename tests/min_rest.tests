@@ -178,3 +178,43 @@ test "a booking that's already spoiled doesn't stop a longer minimum, and a shor
 
 expect "{Problem.booking_in_the_way("ann", 5)}"
   == `the booking for "ann" in turn 5 would be short of that minimum rest`
+
+type Dish = fish | pasta | soup
+type Diner = ann | bob
+type ShortRest = Int where 0 <= it <= 6
+type Event = serve(Diner, Dish, i8?) | skip(Diner)
+
+fn planner_with(min_rests: [ShortRest], full_rests: [ShortRest]) -> Planner {
+  var planner = Planner()
+  for at, dish in Dish.all {
+    planner.add_option(dish.name, min_rests[at], Size(full_rests[at]))
+  }
+
+  planner
+}
+
+fn apply(edit planner: Planner, event: Event) {
+  match event {
+    :serve(diner, dish, some(reward)) => planner.record(diner.name, dish.name, F64(reward))
+    :serve(diner, dish, none) => planner.record_choice(diner.name, dish.name)
+    :skip(diner) => planner.skip_turn(diner.name)
+  }
+}
+
+test "plans are those of a planner that had the new minimums from the start" (
+  first_guesses: [ShortRest; 3],
+  min_rests: [ShortRest; 3],
+  full_rests: [ShortRest; 3],
+  events: List<Event>,
+) {
+  var guessed = planner_with(first_guesses, full_rests), known = planner_with(min_rests, full_rests)
+  for event in events {
+    apply(edit guessed, event)
+    apply(edit known, event)
+
+    var changed = copy guessed
+    for at, dish in Dish.all { changed.set_min_rest(dish.name, min_rests[at]) }
+    for diner in Diner.all { expect changed.plan(diner.name) == known.plan(diner.name) }
+    expect json.encode(changed) == json.encode(known)
+  }
+}

@@ -168,6 +168,7 @@ fn Model.expect_best_plan(self, planner: Planner, audience: Str) {
 // Each step of a curve has to be the mean of just the responses at the rests that it stands for.
 fn Model.expect_same_records(self, planner: Planner) {
   for option in @options {
+    expect planner.min_rest(option.name) == option.min_rest
     for audience, history in @histories {
       expect planner.rest(audience, option.name) == option.rest(history)
     }
@@ -219,6 +220,36 @@ fn Model.take_random_turn(edit self, edit planner: Planner, edit rng: random.Rng
   @histories[audience].push(option.name)
 }
 
+// Changes a minimum rest in both, or checks that the planner refuses and names a booking that the
+// model finds in the way.
+fn Model.set_random_min_rest(edit self, edit planner: Planner, edit rng: random.Rng) {
+  if @options.is_empty() { return }
+  index = rng.below(@options.size)
+  name = @options[index].name
+  min_rest = rng.below(rng.between(1, 9))
+  var changed = copy self
+  changed.options[index].min_rest = min_rest
+
+  var in_the_way = Map<Text, Int>()
+  for audience, _ in @histories {
+    (before, after) = (@listed(audience), changed.listed(audience))
+    for at, booking in after {
+      is_spoiled = before[at].can_be_kept and not booking.can_be_kept
+      is_crowded = booking.option == name
+        and after[..at].any(other => other.option == name and booking.turn - other.turn <= min_rest)
+      if is_spoiled or is_crowded { _ = in_the_way.get_or_insert(audience, booking.turn) }
+    }
+  }
+
+  planner.set_min_rest(name, min_rest) catch :booking_in_the_way(audience, turn) {
+    expect in_the_way.get(audience) == turn
+    return
+  }
+
+  expect in_the_way.is_empty()
+  self = changed
+}
+
 test "no rotation beats the plan, on the curves that the planner fitted" (seed: u32) {
   var rng = random.new(seed)
 
@@ -231,6 +262,8 @@ test "no rotation beats the plan, on the curves that the planner fitted" (seed: 
     for _ in 0..rng.below(2) * rng.below(4) {
       model.add_random_option(edit planner, "{rng.below(most_options)}", edit rng)
     }
+
+    if rng.chance(0.3) { model.set_random_min_rest(edit planner, edit rng) }
 
     model.expect_same_records(planner)
     for audience, _ in model.histories { model.expect_best_plan(planner, audience) }
@@ -308,6 +341,7 @@ test "with bars and bookings, no rotation beats the plan, and the lists agree" (
       model.add_random_option(edit planner, "{rng.below(options)}", edit rng)
     }
 
+    for _ in 0..rng.below(3) { model.set_random_min_rest(edit planner, edit rng) }
     if rng.chance(0.2) { planner = json.decode<Planner>(json.encode(planner)) }
 
     model.expect_same_records(planner)

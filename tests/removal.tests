@@ -80,6 +80,7 @@ type ShortRest = Int where 0 <= it <= 3
 
 type Event =
   | add(Dish, ShortRest, ShortRest)
+  | set_min_rest(Dish, ShortRest)
   | remove(Dish)
   | serve(Diner, Dish, Reward)
   | skip(Diner)
@@ -92,6 +93,7 @@ fn apply(edit planner: Planner, event: Event, unheard: Dish? = none) {
   {
     match event {
       :add(dish, min_rest, full_rest) => planner.add_option(dish.name, min_rest, Size(full_rest))
+      :set_min_rest(dish, min_rest) => planner.set_min_rest(dish.name, min_rest)
       :remove(dish) => planner.remove_option(dish.name)
       :serve(diner, dish, _) if dish == unheard => _ = planner.record_choice(diner.name, dish.name)
       :serve(diner, dish, reward) => planner.record(diner.name, dish.name, reward)
