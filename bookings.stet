@@ -123,6 +123,11 @@ fn Planner.has_rested_by(self, audience: Str, option: Str, turn: Size) -> Bool {
 // One that can't be kept has nothing to lose. But it still has to be a rest apart from the others,
 // or lifting a bar could leave two that can't both be served.
 fn Planner.first_in_the_way(self, audience: Str, option: Str, min_rest: Size) -> Size? {
+  claim if result is some(found) { @is_in_the_way(audience, option, found, min_rest) }
+  claim if result is none {
+    every turn: Size { not @is_in_the_way(audience, option, turn, min_rest) }
+  }
+
   turns = (try @calendars.get(audience)).booked_turns(option)
   for at, turn in turns {
     is_crowded = at > 0 and turn - turns[at - 1] - 1 < min_rest
@@ -189,6 +194,23 @@ spec fn Planner.has_room(self, audience: Str, option: Str, turn: Size) -> Bool {
   @is_rested(audience, option, [], turn) and every other: Size {
     if @booked(audience, other) == option { max(other - turn, turn - other) - 1 >= min_rest }
   }
+}
+
+// Whether a minimum rest wouldn't fit between a booking and an earlier one of its option, or, if it
+// can be kept, between it and the audience's last use.
+spec fn Planner.is_in_the_way(
+  self,
+  audience: Str,
+  option: Str,
+  turn: Size,
+  min_rest: Size,
+) -> Bool {
+  (@is_due(audience, option, turn)
+      and @rest(audience, option) is some(rest)
+      and rest + turn < min_rest)
+    or (@booked(audience, turn) == option and any earlier: Size {
+      earlier < turn and turn - earlier - 1 < min_rest and @booked(audience, earlier) == option
+    })
 }
 
 spec fn keeps_bookings(before: Planner, after: Planner, audience: Str) -> Bool {

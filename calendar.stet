@@ -53,13 +53,13 @@ pub fn Calendar.booked(self, turn: Size) -> Str? { @bookings.get(@now + turn) }
 
 // Returns the turns that an option is booked for, soonest first.
 pub fn Calendar.booked_turns(self, option: Str) -> List<Size> {
-  var turns = List<Size>()
-  for stored, name in @bookings {
-    if name == option { turns.push(stored - @now) }
-  }
+  claim every at in 1..result.size { result[at - 1] < result[at] }
+  claim every turn: Size { result.has(turn) == (@booked(turn) == option) }
 
-  turns.sort()
-  turns
+  @bookings.keys()
+    .filter(stored => @bookings[stored] == option)
+    .sorted()
+    .map(stored => stored - @now)
 }
 
 pub fn Calendar.book(edit self, option: Str, turn: Size) { @bookings[@now + turn] = option }

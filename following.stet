@@ -63,6 +63,7 @@ fn make_if_harmless(edit planner: Planner, audience: Str, option: Str, turn: Siz
   {
     match call {
       :add_option(name, min_rest, full_rest) => planner.add_option(name, min_rest, full_rest)
+      :set_min_rest(name, min_rest) => planner.set_min_rest(name, min_rest)
       :remove_option(name) => if name != option { planner.remove_option(name) }
       :record_choice(who, name) => if who != audience { planner.record_choice(who, name) }
       :record_response(receipt, reward) => planner.record_response(receipt, reward)

@@ -5,6 +5,7 @@ part of rotation
 // The calls that change a planner. `record` is a choice and then a response.
 internal type Call =
   | add_option(Text, Size, Size?)
+  | set_min_rest(Text, Size)
   | remove_option(Text)
   | record_choice(Text, Text)
   | record_response(Receipt, F64)
@@ -49,6 +50,10 @@ fn call_both(edit told: Planner, edit untold: Planner, option: Str, call: Call) 
     :add_option(name, min_rest, full_rest) => {
       told.add_option(name, min_rest, full_rest) catch _ {}
       untold.add_option(name, min_rest, full_rest) catch _ {}
+    }
+    :set_min_rest(name, min_rest) => {
+      told.set_min_rest(name, min_rest) catch _ {}
+      untold.set_min_rest(name, min_rest) catch _ {}
     }
     :remove_option(name) => remove_from_both(edit told, edit untold, option, name)
     :record_choice(audience, name) => {

@@ -187,11 +187,56 @@ pub fn Planner.add_option(edit self, name: Str, min_rest: Size = 0, full_rest: S
 // already reported. Its full rest stays as it is. A minimum that a booking leaves no room for is
 // refused, with that booking's audience and turn.
 pub fn Planner.set_min_rest(edit self, option: Str, min_rest: Size) fails Problem {
+  claim if not (old @options).has(option) {
+    fails :unknown_option(_)
+  } else if any audience: Text {
+    any turn: Size { (old self).is_in_the_way(audience, option, turn, min_rest) }
+  } {
+    fails :booking_in_the_way(who, when) and (old self).is_in_the_way(who, option, when, min_rest)
+  } else {
+    succeeds
+  }
+
+  claim if (old self).min_rest(option) is some(was) and min_rest <= was { succeeds }
+  claim if fails { identical(self, old self) }
+  claim if succeeds {
+    identical(@options[option], Option { ..old @options[option], min_rest })
+  }
+
+  claim identical(self, Planner { ..old self, options: @options })
+  claim @options.keys() == (old @options).keys() and keeps_other_options(old self, self, option)
+
+  // Nobody loses a booking that could be kept.
+  claim every audience: Text {
+    every name: Text {
+      every turn: Size {
+        if (old self).is_due(audience, name, turn) { @is_due(audience, name, turn) }
+      }
+    }
+  }
+
   current = @min_rest(option) else fail :unknown_option(option)
   if min_rest > current {
     for audience, _ in @calendars {
       if @first_in_the_way(audience, option, min_rest) is some(turn) {
         fail :booking_in_the_way(audience, turn)
+      }
+    }
+  }
+
+  prove every audience, calendar in @calendars {
+    every stored, name in calendar.bookings {
+      @booked(audience, stored - calendar.now) == name
+        and if min_rest > current {
+          not @is_in_the_way(audience, option, stored - calendar.now, min_rest)
+        }
+    }
+  }
+
+  prove every _, calendar in @calendars {
+    every stored, name in calendar.bookings {
+      if name == option {
+        not has_booking_near(calendar.bookings, name, stored, min_rest)
       }
     }
   }
