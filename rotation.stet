@@ -6,7 +6,7 @@
 
 pub module
 
-part bars, bookings, following, forgetting
+part bars, bookings, following, forgetting, hindsight
 
 import json { Json }
 import ./audience { Audience, is_one_turn_later }

@@ -1,0 +1,94 @@
+// Proves that a changed minimum rest is as good as one that was right from the start. Users can't
+// call anything here.
+
+part of rotation
+
+// `record` is a choice and then a response.
+internal type Report =
+  | add_option(Text, Size, Size?)
+  | record_choice(Text, Text)
+  | record_response(Receipt, F64)
+  | skip_turn(Text)
+
+// Two planners add an option with the same full rest, one with a guess at its minimum, and are then
+// told the same things. Once the guess is put right, nothing is left to tell them apart, so all
+// their later plans are the same.
+internal fn first_guess_leaves_no_trace(
+  edit guessed: Planner,
+  edit known: Planner,
+  option: Str,
+  guess: Size,
+  min_rest: Size,
+  full_rest: Size?,
+  reports: [Report],
+) {
+  proved require identical(guessed, known) and not known.options.has(option)
+
+  claim succeeds and are_same(guessed, known)
+
+  guessed.add_option(option, guess, full_rest)
+  known.add_option(option, min_rest, guessed.options[option].full_rest)
+  for report in reports {
+    // No report looks at a minimum rest, so that stays the only difference.
+    invariant agree_but_for_guess(guessed, known, option, min_rest) and guessed.is_unbooked(option)
+
+    tell_both(edit guessed, edit known, option, min_rest, report)
+  }
+
+  guessed.set_min_rest(option, min_rest)
+}
+
+// A report that's refused is passed over.
+fn tell_both(
+  edit guessed: Planner,
+  edit known: Planner,
+  option: Str,
+  min_rest: Size,
+  report: Report,
+) {
+  proved require agree_but_for_guess(guessed, known, option, min_rest)
+
+  claim agree_but_for_guess(guessed, known, option, min_rest)
+  claim if (old guessed).is_unbooked(option) { guessed.is_unbooked(option) }
+
+  match report {
+    :add_option(name, other_min_rest, full_rest) => {
+      guessed.add_option(name, other_min_rest, full_rest) catch _ {}
+      known.add_option(name, other_min_rest, full_rest) catch _ {}
+    }
+    :record_choice(audience, name) => {
+      _ = guessed.record_choice(audience, name) catch _ {}
+      _ = known.record_choice(audience, name) catch _ {}
+    }
+    :record_response(receipt, reward) => {
+      guessed.record_response(receipt, reward) catch _ {}
+      known.record_response(receipt, reward) catch _ {}
+    }
+    :skip_turn(audience) => {
+      guessed.skip_turn(audience)
+      known.skip_turn(audience)
+    }
+  }
+}
+
+spec fn Planner.is_unbooked(self, option: Str) -> Bool {
+  every audience: Text {
+    every turn: Size { @booked(audience, turn) != option }
+  }
+}
+
+// Whether two planners have an option, and would be the same if the first had this minimum for it.
+spec fn agree_but_for_guess(guessed: Planner, known: Planner, option: Str, min_rest: Size) -> Bool {
+  a = guessed.options.entry_list()
+  b = known.options.entry_list()
+  guessed.options.has(option)
+    and identical(guessed, Planner { ..known, options: guessed.options })
+    and a.size == b.size
+    and every at in 0..a.size {
+      a[at].key == b[at].key
+        and identical(
+          b[at].value,
+          if a[at].key == option { Option { ..a[at].value, min_rest } } else { a[at].value },
+        )
+    }
+}
