@@ -72,11 +72,14 @@ An option is **ready** in a turn if it's rested, isn't barred and isn't being sa
 
 A barred option keeps its curve, goes on resting and can still be reported. A later bar, or a use that you report off the plan, can stop a booking from being kept. Plans ignore it for as long as that's so, but it still counts when another booking is checked.
 
+A longer minimum rest never spoils a booking that can be kept. `set_min_rest` is refused if the new minimum wouldn't fit between an audience's last use and such a booking, or between any two of its bookings of the option. The refusal names one booking, so cancel that and try again.
+
 ## Calls
 | Call | What it does |
 |-|-|
 | `Planner(lookahead: 5, exploration: 0.5)` | Plans 1 to 8 turns ahead. More `exploration` tries doubtful options and rests more often, and 0 trusts the curves as they are. |
 | `add_option(name, min_rest: 0, full_rest: none)` | Adds an option. After `full_rest` turns it counts as fully recovered. That's `min_rest + 100` unless you say. Recovery beyond the full rest is never learned, so give a longer one if the option may still be recovering by then. An option in a save keeps the one that it has. |
+| `set_min_rest(option, min_rest)` | Changes the minimum rest at once, for all audiences, counting from the uses already reported. The option keeps its curve, bars, bookings and place in ties. **The full rest doesn't follow the minimum,** even if it came from the default or is now shorter. It fails with `:booking_in_the_way(audience, turn)` if a booking leaves no room for it. A longer minimum goes through all the bookings. |
 | `remove_option(name)` | Removes an option, forgets its rewards and cancels its bookings. Its rests are still counted, and its bars apply if it's added again. Each call goes through all the options and bookings. |
 | `plan(audience)` | Returns `next`, and the `rotation` that it begins. Each is `:use(name)` or `:none_ready`. It changes nothing, so report what you do, and plan again each turn. |
 | `record(audience, option, reward)` | Reports a choice and its response. The reward can be in any unit, from -1e100 to 1e100. |
@@ -92,7 +95,7 @@ A barred option keeps its curve, goes on resting and can still be reported. A la
 | `rest(audience, option)`, `min_rest(option)` | Return the rest so far (none if it was never used), and the minimum (none for an unknown option). |
 | `curve(option)` | Returns the fitted curve, or none before any response. Read it with `reward_at(rest)` or `steps`. |
 
-A report, an addition, a removal, a bar, a lift, a booking or `curve` fails with a `Problem` for an unknown option, a duplicate one, a bad reward or a reason above, and then changes nothing. To keep a planner or a receipt between runs, use `json.encode(planner)` and `json.decode<Planner>(text)`. Decoding refuses an option whose responses are missing, a number that's out of range, responses beyond an option's full rest, counts that don't add up, and bookings that are too close together or of an unknown option. A save has no checksum, so other damage, such as a changed reward, goes unnoticed.
+A report, an addition, a change of minimum rest, a removal, a bar, a lift, a booking or `curve` fails with a `Problem` for an unknown option, a duplicate one, a bad reward or a reason above, and then changes nothing. To keep a planner or a receipt between runs, use `json.encode(planner)` and `json.decode<Planner>(text)`. Decoding refuses an option whose responses are missing, a number that's out of range, responses beyond an option's full rest, counts that don't add up, and bookings that are too close together or of an unknown option. A save has no checksum, so other damage, such as a changed reward, goes unnoticed.
 
 Saves keep bars and bookings, and every earlier save opens with none. A planner that has none is saved just as before, so a save that has had them all cut out opens too. **Don't go back to the release before bars and bookings once you use them:** it opens such a save, and drops them without a word.
 
@@ -115,7 +118,7 @@ Three things can leave it no better than taking the options in order, or worse:
 
 A plan for 1,000 options took under 1 ms, or 10 ms with a lookahead of 8. For 100,000 options it took under 0.1 s, even with most of them resting. It takes longer as options get responses at more rests: with 101 each, the most that the default allows from the minimum rest on, those times were 4 ms, 16 ms and 1 s. A report took under 1 µs. Removing 40,000 options one by one took over 3 s.
 
-With 100,000 options, each booked and barred for some turns, a plan took under 0.1 s, and each of that audience's reports about 1 ms. Bars that leave only a few options for the last turns make the search try more, since a poor choice can then be the best, and the worst that was found took 70 ms with a lookahead of 8. Making or reading back a booking takes longer as its minimum rest and the audience's bookings both grow: 100,000 with a minimum rest of 1,000 took 1 s in all. Listing 100,000 bookings of one option that also had 100,000 separate bars took 3 s.
+With 100,000 options, each booked and barred for some turns, a plan took under 0.1 s, and each of that audience's reports about 1 ms. Bars that leave only a few options for the last turns make the search try more, since a poor choice can then be the best, and the worst that was found took 70 ms with a lookahead of 8. Making or reading back a booking takes longer as its minimum rest and the audience's bookings both grow: 100,000 with a minimum rest of 1,000 took 1 s in all. Listing 100,000 bookings of one option that also had 100,000 separate bars took 3 s. Raising a minimum rest took under 1 ms with 100,000 bookings of other options, and 10 ms with 200,000 of its own.
 
 ## What's proved
 These hold for every call that doesn't panic, on a new planner or one that was read from a save.
@@ -126,8 +129,11 @@ These hold for every call that doesn't panic, on a new planner or one that was r
 - Planning ends, with a choice for each turn of the lookahead that you set. No index or number in its search goes out of range. That isn't proved of the fitting and scoring that come before the search.
 - However many options there are, the search tries no more of them in a turn than there are turns left to plan, and at most 28 others. How long that takes is only tested.
 - A fitted curve never falls as rest grows, whether you read it by `reward_at` or by `steps`. It counts all of its option's responses, and if their means already rise from each rest to the next, its steps are just those means. Working out a mean of several responses is only tested.
-- Each call that reports a response counts it once, for its own option, at the rest that its choice had. A first use, or a rest beyond the full one, counts as the full rest. That's the one you gave, or else `min_rest + 100` (`min_rest` if that would pass 2^56).
+- Each call that reports a response counts it once, for its own option, at the rest that its choice had. A first use, or a rest beyond the full one, counts as the full rest. That's the one you gave, or else the `min_rest` that it was added with plus 100 (just that `min_rest` if the sum would pass 2^56).
 - Adding, removing or responding to an option leaves the other options' settings and responses alone.
+- Changing a minimum rest sets that minimum and nothing else: no curve, full rest, rest, bar, booking or other option changes, and nor does the options' order. Every booking that could be kept still can be.
+- That change is refused exactly when its option is unknown or a booking leaves no room for it, and then changes nothing. The booking that it names is one that leaves no room. The same minimum or a shorter one is always accepted.
+- After the change, the planner holds just what it would if the option had been added with the new minimum and the same full rest. That's proved where the calls in between are additions, skips, and reports made by `record_choice` and `record_response`.
 - Once an option is removed, the planner holds just what it would if that option's responses had never been reported, whatever other calls were made. That's proved of responses since the planner was made or read, with reports made by `record_choice` and `record_response`.
 - A reported choice sets that option's rest to 0, and adds one to the audience's other rests. A skipped turn adds one to them all. Neither changes another audience's rests, and no other call changes anyone's.
 - A bar, a lift, a booking or a cancellation changes just the bars or the booking that it names, and no curve or rest. A choice or a skip brings that audience's bars and bookings one turn nearer, and nobody else's. A removal cancels its option's bookings, and no others, and lifts no bar. None is kept once its turns have passed.
@@ -141,10 +147,11 @@ These hold for every call that doesn't panic, on a new planner or one that was r
 - That no rotation beats the plan, by the order above. A model keeps every report, works out the scores from the fitted curves, and lists every rotation, from 6 options over 3 turns to 2 options over 8, with and without bars and bookings. The order of ties is tested against a full search on made-up scores.
 - That it learns: it rests a favorite, copes with noise, and tries new and unlucky options. With the default settings, it beats playing in order on six playlists that have songs to spare.
 - That a removal forgets rewards when reports are made by `record`, which calls `record_choice` and `record_response`, or a new save comes in between, and that the later plans are then the same.
+- That plans after a change of minimum rest are those of a planner that always had it, when reports are made by `record` or several options are changed. The model above has such changes among its bars, bookings and saves too.
 - That one audience's bars and bookings change no other audience's plans, and that followed plans serve each booking when reports are made by `record`.
 - That an old save is still read, and how its rewards count toward exploration.
 - That a new save is refused if an option's responses, or any other field that an old save has, are left out.
-- That a plan for 100,000 options, with none, some or all of them resting, takes under 10 s, and that booking and barring them all, saving and planning takes under 20 s.
+- That a plan for 100,000 options, with none, some or all of them resting, takes under 10 s, and that booking and barring them all, saving and planning takes under 20 s. Also, that making 200,000 bookings of one option and raising its minimum rest takes under 10 s.
 
 ## What's checked at run time
 - A save is checked as it's decoded. It's proved that no call leaves a planner in a state that those checks refuse.

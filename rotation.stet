@@ -224,6 +224,7 @@ pub fn Planner.set_min_rest(edit self, option: Str, min_rest: Size) fails Proble
     }
   }
 
+  // No booking is in the way, so this option's are still a minimum rest apart.
   prove every audience, calendar in @calendars {
     every stored, name in calendar.bookings {
       @booked(audience, stored - calendar.now) == name
