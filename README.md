@@ -121,26 +121,45 @@ A plan for 1,000 options took under 1 ms, or 10 ms with a lookahead of 8. For 10
 With 100,000 options, each booked and barred for some turns, a plan took under 0.1 s, and each of that audience's reports about 1 ms. Bars that leave only a few options for the last turns make the search try more, since a poor choice can then be the best, and the worst that was found took 70 ms with a lookahead of 8. Making or reading back a booking takes longer as its minimum rest and the audience's bookings both grow: 100,000 with a minimum rest of 1,000 took 1 s in all. Listing 100,000 bookings of one option that also had 100,000 separate bars took 3 s. Raising a minimum rest took under 1 ms with 100,000 bookings of other options, and 10 ms with 200,000 of its own.
 
 ## What's proved
-These hold for every call that doesn't panic, on a new planner or one that was read from a save.
-- No option is planned in a turn in which it's barred, or before its minimum rest has passed, counting both the reported choices and the rotation's own earlier turns. That holds for a booked one too.
-- A plan has each booking that can be kept in its turn, and doesn't use an option while it's being saved for one.
-- If you follow an audience's plans, an accepted booking is planned when its turn comes, whatever other calls are made, unless they cancel it, bar its option in that turn or remove it. That's proved with reports made by `record_choice` and `record_response`.
+These hold for every call that doesn't panic, on a new planner or one that was read from a save. They have three limits:
+- They say which plans are allowed. That the planner picks the best of those is only tested.
+- A bar for everyone is proved to stay until it's lifted. That plans and bookings treat it as a bar is only tested.
+- The three rules marked † are proved for reports made by `record_choice` and `record_response`. With `record`, which calls those two, they're only tested.
+
+**Plans**
+- No option is planned in a turn in which it's barred, or before its minimum rest has passed, even if it's booked. Both the reported choices and the rotation's own earlier turns count as uses.
 - A turn is `:none_ready` exactly when no option is ready.
-- Planning ends, with a choice for each turn of the lookahead that you set. No index or number in its search goes out of range. That isn't proved of the fitting and scoring that come before the search.
-- However many options there are, the search tries no more of them in a turn than there are turns left to plan, and at most 28 others. How long that takes is only tested.
-- A fitted curve never falls as rest grows, whether you read it by `reward_at` or by `steps`. It counts all of its option's responses, and if their means already rise from each rest to the next, its steps are just those means. Working out a mean of several responses is only tested.
-- Each call that reports a response counts it once, for its own option, at the rest that its choice had. A first use, or a rest beyond the full one, counts as the full rest. That's the one you gave, or else the `min_rest` that it was added with plus 100 (just that `min_rest` if the sum would pass 2^56).
-- Adding, removing or responding to an option leaves the other options' settings and responses alone.
-- Changing a minimum rest sets that minimum and nothing else: no curve, full rest, rest, bar, booking or other option changes, and nor does the options' order. Every booking that could be kept still can be.
-- That change is refused exactly when its option is unknown or a booking leaves no room for it, and then changes nothing. The booking that it names is one that leaves no room. The same minimum or a shorter one is always accepted.
-- After the change, the planner holds just what it would if the option had been added with the new minimum and the same full rest. That's proved where the calls in between are additions, skips, and reports made by `record_choice` and `record_response`.
-- Once an option is removed, the planner holds just what it would if that option's responses had never been reported, whatever other calls were made. That's proved of responses since the planner was made or read, with reports made by `record_choice` and `record_response`.
+- Planning ends, with a choice for each turn of the lookahead. No index or number in the search goes out of range, but that isn't proved of the fitting and scoring before it.
+- However many options there are, each step of the search picks from at most 36. How long that takes is only tested.
+
+**Curves and rests**
+- A fitted curve never falls as rest grows, whether you read it by `reward_at` or by `steps`.
+- A curve counts all of its option's responses. If their means already rise from each rest to the next, its steps are just those means. Working out the means, and the fit where they don't rise, are only tested.
+- Each response that you report counts once, for its own option, at the rest that its choice had. A first use, or a rest beyond the full one, counts as the full rest.
+- An option's full rest is the one you gave, or else the `min_rest` that it was added with plus 100 (just that `min_rest` if the sum would pass 2^56).
 - A reported choice sets that option's rest to 0, and adds one to the audience's other rests. A skipped turn adds one to them all. Neither changes another audience's rests, and no other call changes anyone's.
-- A bar, a lift, a booking or a cancellation changes just the bars or the booking that it names, and no curve or rest. A choice or a skip brings that audience's bars and bookings one turn nearer, and nobody else's. A removal cancels its option's bookings, and no others, and lifts no bar. None is kept once its turns have passed.
-- A booking is refused exactly when one of its reasons applies, and with the first. A bar or a lift is refused exactly when its option is unknown or its turns are backward. One that's refused changes nothing.
+
+**Bars and bookings**
+- Each booking that can be kept is planned in its turn, and its option isn't used while it's being saved for it.
+- If you follow an audience's plans, an accepted booking is planned when its turn comes, unless you cancel it, bar its option in that turn or remove the option. † That's proved where you report each choice straight after planning it. A plan from before you made the booking or raised the minimum rest can spoil it, so plan again after those.
+- A bar, a lift, a booking or a cancellation changes just the bars or the booking that it names, and no curve or rest.
+- A choice or a skip brings that audience's bars and bookings one turn nearer, and nobody else's. They're gone once their turns have passed.
 - The list of bookings has them all, soonest first, and says rightly whether each can be kept.
-- A report is refused exactly when its option is unknown or its reward is out of range. A report, an addition or a removal that's refused changes nothing.
-- A saved planner or receipt reads back the same, with the options in the same order.
+
+**Changing the options**
+- Adding, removing or responding to an option leaves the other options' settings and responses alone.
+- Changing a minimum rest changes nothing else: no curve, full rest, rest, bar, booking or other option, and not the options' order. Every booking that could be kept still can be.
+- After that change, the planner is just as if the option had been added with the new minimum and the same full rest. † That's proved where the only calls since it was added are additions, skips and reports.
+- A removal cancels its option's bookings and no others, and lifts no bar.
+- After a removal, the planner is just as if that option's responses had never been reported, whatever other calls were made. † For responses that came in a save, that's only tested.
+
+**Refusals and saves**
+- A refused call changes nothing.
+- A report is refused exactly when its option is unknown or its reward is out of range.
+- A bar or a lift is refused exactly when its option is unknown or its turns are backward.
+- A booking is refused exactly when its option is unknown or one of its three reasons applies, and it gives the first.
+- A new minimum rest is refused exactly when its option is unknown or a booking leaves no room for it, and then it names such a booking. No booking stops the same minimum or a shorter one.
+- A planner or a receipt that's saved by itself reads back the same, with the options in the same order. That doesn't cover a planner inside a record of your own. If that record doesn't say `is_saved = true`, the planner is written in another form, and has to be read back inside such a record.
 
 ## What's only tested
 - That a curve is the closest fit, against the textbook formula, and that each step is the mean of its responses.
