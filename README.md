@@ -151,7 +151,7 @@ These hold for every call that doesn't panic, on a new planner or one that was r
 - Changing a minimum rest changes nothing else: no curve, full rest, rest, bar, booking or other option, and not the options' order. Every booking that could be kept still can be.
 - After that change, the planner is just as if the option had been added with the new minimum and the same full rest. † That's proved where the only calls since it was added are additions, skips and reports.
 - A removal cancels its option's bookings and no others, and lifts no bar.
-- After a removal, the planner is just as if that option's responses had never been reported, whatever other calls were made. † For responses that came in a save, that's only tested.
+- After a removal, the planner is just as if that option's responses had never been reported, whatever other calls were made. † That's proved of responses since the planner was made or read. It's only tested of those in a new save, and an old save has its own rule, above.
 
 **Refusals and saves**
 - A refused call changes nothing.
