@@ -1,5 +1,35 @@
 # Reviews
 
+## 2027-01-09, of be01607
+The code is the same as in the review below, whose two bugs are still open. This one looked where that didn't, and found one more, in the learning. No plan broke a minimum rest, a bar or a booking, and nothing panicked.
+
+### Bugs
+**1. One unlucky first rating can shut the best option out for good.** With `Planner()`, add pizza, pasta and curry, each with a minimum rest of 1, and follow Ann's plans. She always gives pizza and pasta 4 stars. She gives her first curry 3, and would give every later one 5.
+- Right: curry is tried again, and then takes every other turn. README.md says that the planner "tries new and unlucky options", and spread.stet that "an option that was unlucky at first is tried again in the end".
+- Seen: curry is chosen once in 1,000,000 turns. With an exploration of 1 it's once in 100,000 turns, and with 2 it recovers.
+- The other ratings needn't be quite steady. With a first curry of 1 star, and one in ten of the others a 3 or a 5, curry had no second try in 20,000 turns, in all of nine runs. With three in ten, it waited from 86 to 1,047 turns. After a first curry of 3, with one in ten, it waited from 28 to 168.
+
+### For the owner to decide
+Each of these was seen.
+- **Late responses wear out the favorite, for as long as they're late.** Three reminders have the default settings. They're worth 9, 8 and 7 after a rest of 2, half that after 1, and nothing after 0. Each is reported by `record_choice`, and its response 14 turns later. Ann gets the first reminder 16 times in a row, and earns 5.4 a turn over 100 turns, against 8.0 in order and 7.7 with prompt responses.
+  - A delay of 7 gives 9 in a row, and one of 30 gives 31. A favorite that was added after 300 turns came 12 times in a row.
+  - With a minimum rest of 1 she earns 7.4.
+  - It follows from NOTES.md's rule that a curve starts flat, so it isn't listed as a bug. But it's what SPEC.md sets out to avoid, and README.md's "three things" don't warn of it.
+- **The cure for a wild reward cancels every audience's bookings of that option.** README.md's table says that a removal does, but the cure's paragraph lists only what's kept.
+- **Removed options stay in a save for good.** After 1,000 one-day messages had each gone to 1,000 audiences and been removed, a planner with no options saved as 18 MB. No call forgets those rests, or an audience.
+- **A receipt that has lost its `rest` still opens,** as a first use, so its response counts at the full rest.
+
+### What else was tried
+All of it was through separate programs that added the package with `stet add`.
+- Saves from this release and four earlier ones, written and read in eight ways, such as in a Map, a List or a record that says `is_saved`. Each was also carried through a release in between. This release opened them all with the same curves, minimums and rests. The two oldest refuse its saves, as README.md says.
+- 99,000 saves with one or two values changed, cut out or repeated, and a few with repeated keys or counts whose sum overflows. None panicked when it was read, and those that opened could be planned from and saved again.
+- 20,000 runs of 400 mixed calls for two audiences, with removals, new minimums and restarts, against a separate ledger. It agreed on which bookings to accept, and all 570,000 that could be kept were served.
+- Learning on 1,400 menus of 3 to 20 options. With prompt ratings, each size beat going in order on average, by 2 to 16%. With ratings 50 turns late, five of the seven kinds lost, by 5 to 15%. Clicks from 100 audiences over 60 turns mostly lost too, by 3 to 8%, which fits README.md's warning on faint signals.
+- Scaling the rewards by 1e-100 or 1e90, or adding -20 or 1e9, changed no choice in 60 turns. Scaling by 1e-170 did.
+- A call to `record` with both an unknown option and a bad reward names the reward. NOTES.md puts an unknown option first, but only speaks of bars and bookings.
+- Time: 1,000 removals among 500,000 bookings took 4 s, and a plan for 100 options with responses at 10,000 rests each took 42 ms. A hunt for slow patterns of bars found 55 ms at worst, within README.md's 70.
+- `stet release` of a copy passes, and so does `stet prove deps` in a program that has added the package.
+
 ## 2027-01-09, of 805da3a
 Two small bugs. No plan broke a minimum rest, a bar or a booking, and no call with arguments in range panicked.
 
