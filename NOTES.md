@@ -1,7 +1,7 @@
 # Notes
 
 ## Open questions about the spec
-**Should a booking stand in the way of a longer minimum rest?** The ticket allows any new minimum, at once, and keeps the option's bookings. But a booking that's then short of rest would break rule 1 if it were served, and rule 11 if it weren't. So that change is refused, and the refusal names a booking to cancel. The other way would be to accept it and let the booking go unserved, which needs a new exception to rule 11.
+None.
 
 ## Rules that must always hold
 1. No option is chosen in a turn in which it's barred, or before its minimum rest has passed, now or later in the planned rotation, booked or not.
