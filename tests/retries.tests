@@ -1,6 +1,8 @@
 // Follows the plans after one option has had a poor rating.
-import rotation { Planner }
+import random
+import rotation { Planner, Receipt }
 import ./canteen { reopened }
+import ./crowd { Crowd, strangers }
 
 fn three_dishes(exploration: F64 = 0.5) -> Planner {
   var planner = Planner(exploration: exploration)
@@ -57,4 +59,57 @@ test "saving after every turn changes no retry" {
     expect taste.serve_next(edit planner) == dish
     planner = reopened(planner)
   }
+}
+
+fn random_crowd(edit rng: random.Rng, options: Size, exploration: F64) -> Crowd {
+  var planner = Planner(rng.between(1, 3), exploration)
+  for option in 0..options { planner.add_option("{option}", rng.below(2), rng.below(200)) }
+  Crowd { planner, audiences: [1, 3, strangers][rng.below(3)], delay: rng.below(2) * rng.below(20) }
+}
+
+test "no option is given up for good because of one rating" (seed: u32) {
+  var rng = random.new(seed)
+  options = rng.between(2, 6)
+  var crowd = random_crowd(edit rng, options, exploration: [1e-9, 0.5, 3.0][rng.below(3)])
+  unlucky = rng.below(options)
+  noise = [0.0, 1e-6, 0.5][rng.below(3)]
+  for _ in 0..rng.below(2) * rng.below(10) { crowd.planner.record("tom", "{unlucky}", 4.0) }
+  for option in 0..options {
+    crowd.planner.record("tom", "{option}", if option == unlucky { -rng.float() } else { 4.0 })
+  }
+
+  // It mustn't depend on hearing any more, of this option or of the others.
+  (hears_unlucky, hears_others) = (rng.chance(0.7), rng.chance(0.7))
+  var tries = 0
+  while tries < 3 {
+    expect crowd.turn < 50_000
+    rating = 4.0 + noise * rng.float()
+    served = crowd.serve_next((option, _) => {
+      if (if option == unlucky { hears_unlucky } else { hears_others }) { rating } else { none }
+    })
+
+    if served == unlucky { tries += 1 }
+  }
+}
+
+test "a poor option takes few turns, even if its retries are never answered" (seed: u32) {
+  var rng = random.new(seed)
+  options = rng.between(3, 6)
+  var crowd = random_crowd(edit rng, options, exploration: [1e-9, 0.5][rng.below(2)])
+  for option in 0..options {
+    for rest in 0..options {
+      crowd.planner.record_response(
+        Receipt { option: "{option}", rest },
+        if option == 0 { 1.0 } else { 4.0 },
+      )
+    }
+  }
+
+  for_poor: F64? = if rng.chance(0.5) { 1.0 } else { none }
+  var tries = 0
+  for _ in 0..2000 {
+    if crowd.serve_next((option, _) => if option == 0 { for_poor } else { 4.0 }) == 0 { tries += 1 }
+  }
+
+  expect tries <= 20
 }
