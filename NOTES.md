@@ -9,7 +9,7 @@ None.
 3. A fitted recovery curve never falls as rest grows.
 4. One audience's choices never change another audience's rest counts.
 5. A call that's refused changes nothing.
-6. A favorite is saved for later when that earns more over the turns that are planned.
+6. A favorite is saved for later when that earns more over the turns that are planned, unless it has to go first as a newcomer or a retry.
 7. Every save that a planner writes is read back the same, bars and bookings included, and every old one opens with the same options, order, settings, curves and rests, and no bars or bookings. A new one is refused if an option's responses have been left out. Any is refused if it has responses beyond an option's full rest, or more responses than its spreads of rewards have counted.
 8. A step of the search takes no longer for more options, however many are resting.
 9. Once an option is removed, the rewards that were reported for it make no difference to any plan, however large they were. Rewards that came in an old save are the one exception.
@@ -20,6 +20,8 @@ None.
 14. An audience's bookings of one option are a minimum rest apart, whether or not they can be kept.
 15. Changing a minimum rest changes no curve, full rest, bar or booking, nobody's rests and no other option's settings.
 16. After a minimum rest is changed, plans are those of a planner that had the new minimum and the same full rest from the start, and was told the same choices and responses.
+17. With exploration above 0, an option that's ready is never given up for good because of one rating, however steady the other ratings are.
+18. No retry breaks rule 1, 2 or 11.
 
 ## Other rules that a user would notice
 - Rest is counted in the audience's own turns, and not by the clock. A caller who wants days takes or skips one turn a day.
@@ -29,6 +31,7 @@ None.
 - A removal may go through all the options and all the bookings, since they're removed a few at a time.
 - A turn is never left empty while an option is ready, even if its reward is negative. The rotation with the fewest empty turns wins, and reward decides among those.
 - An option with no responses goes first for an audience that has never had it, unless that turn is booked, it isn't ready, or saving it avoids an empty turn. Of several such newcomers, the one whose rotation earns most goes first. After that, until a response comes, it's assumed to recover from the worst of the other options' scores to the best.
+- Of several options that are overdue for a retry, the one whose rotation earns most goes first. Only a plan's first turn is kept for a retry, so its later turns don't show one that's coming.
 - Ties go to the option that scores more now, then the one that has rested longest, and then the one that was added first.
 - A first use counts as a use at the full rest.
 - A rest that has had no responses gets the fitted reward of the next longer one that has, or else of the longest. So a curve is flat until its option has been used at different rests.

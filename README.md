@@ -105,10 +105,19 @@ An old save, whose options have no `stet_version`, still opens. If it lacks an o
 Each curve is the closest fit to the responses that never falls (isotonic regression). For planning, a rest with few responses gets a bonus, which shrinks as more come in. An option with no responses is assumed to recover from the worst of the others' scores to the best. Of the rotations that keep the minimum rests, the bars and the bookings, the planner picks by these, in order:
 1. The fewest empty turns.
 2. Starting with a newcomer, which is an option with no responses that this audience has never had.
-3. The highest total, counting each turn as 0.9 of the one before. A booked turn counts too, at the rest that its option would have. This also decides which of several newcomers goes first.
+3. Starting with a retry, as below.
+4. The highest total, counting each turn as 0.9 of the one before. A booked turn counts too, at the rest that its option would have. This also decides which of several newcomers or retries goes first.
 
 It uses no clock and no randomness.
 
+### Retrying an unlucky option
+**An option is retried, whatever its score, once it has rested 40 turns for each option that there is, times the tries that it has had.** Of three dishes, one that was rated once is retried after 120 turns, then after 240 more, and so on. Its tries are its responses, and any choices of it since the latest one. An audience that has never had it counts the mean gap between its tries as its rest, which is all the options' tries divided by its own. Any exploration above 0 gives the same waits, and at 0 there are no retries.
+
+If a retry's response is late or never comes, it still counts as a try, and the next one comes after the usual wait. A retry waits for a minimum rest, a bar or a booking like any other choice.
+
+The limit is that it's slow, and the poor rating still counts. Among 50 options, the first retry takes 2,000 turns. Among three, with the others at a steady 4 stars, a curry that got a 3 and then 5s was the favorite after one retry, and one that got a 1 after two, which took 365 turns. One that always got 1 was chosen 6 times in 2,000 turns.
+
+### Where it does poorly
 The plan is the best for the turns that it covers, which isn't always the best in the long run. Faint signals take a while: in simulations with clicks on about 1 turn in 20, it took thousands of turns to beat taking the options in order.
 
 Three things can leave it no better than taking the options in order, or worse:

@@ -64,6 +64,10 @@ Problem is Shown {
 // How many turns past its minimum rest an option keeps recovering, unless the caller says.
 const default_recovery = 100
 
+// How many turns a retry waits, for each option that there is and each try that this one has had.
+// Counting the options keeps retries to 1 turn in this many, however long the playlist.
+const retry_wait = 40.0
+
 // `responses` has no default, since a save that lacked them would then lose a curve without a word.
 type Option {
   min_rest: Size,
@@ -73,12 +77,15 @@ type Option {
   // exactly. It leaves out those that came in an old save. The default lets an old planner be read
   // inside a caller's own record, where `upgrade` doesn't run unless that record says `is_saved`.
   spread: Spread = Spread(),
+  // How often it has been chosen since its latest response.
+  unanswered: Size = 0,
 }
   claim every step in @responses.by_rest { step.rest <= @full_rest }
   claim @spread.count <= @responses.count
 
 pub Option is Json {
   version = 2
+  omits_defaults = true
 
   fn upgrade(take old: OptionV1) -> Option {
     Option { min_rest: old.min_rest, full_rest: old.full_rest, responses: old.responses }
@@ -355,10 +362,16 @@ pub fn Planner.record_choice(edit self, audience: Str, option: Str) -> ignorable
     result.option == option and result.rest == (old self).rest(audience, option)
   }
 
-  claim identical(@options, old @options)
+  // Of the options, only what this one is waiting to hear changes.
+  claim @options.keys() == (old @options).keys() and keeps_other_options(old self, self, option)
+  claim if succeeds {
+    now = @options[option]
+    identical(now, Option { ..old @options[option], unanswered: now.unanswered })
+  }
 
   if not @options.has(option) { fail :unknown_option(option) }
   receipt = Receipt { option, rest: @rest(audience, option) }
+  @options[option].unanswered += 1
   @audiences.get_or_insert(audience, Audience()).use(option)
   @advance_calendar(audience)
   receipt
@@ -443,6 +456,18 @@ fn Planner.advance_calendar(edit self, audience: Str) {
 fn Option.learn(edit self, rest: Size?, reward: Reward) {
   @responses.add(curve.counted_rest(rest, @full_rest), reward)
   @spread.add(reward)
+  @unanswered = 0
+}
+
+// A choice counts before its response comes, so that a retry isn't made again in the meantime.
+fn Option.tries(self) -> F64 { F64(@responses.count + @unanswered) }
+
+// Whether an audience is due to retry an option, whatever its score. An audience that has never had
+// it goes by the mean gap between its tries, or a stream of new audiences would never retry it.
+fn Option.is_overdue(self, rest: Size?, options: Size, all_tries: F64) -> Bool {
+  tries = max(@tries(), 1.0)
+  waited = if rest is some(turns) { F64(turns) } else { all_tries / tries }
+  waited >= retry_wait * F64(options) * tries
 }
 
 fn Option.outlook(self, doubt: Doubt) -> Outlook { Outlook(@responses, @full_rest, doubt) }
@@ -458,6 +483,12 @@ fn Planner.spreads(self) -> List<Spread> {
 
   if old_rewards_kept == @old_spread.count { spreads.push(@old_spread) }
   spreads
+}
+
+fn Planner.all_tries(self) -> F64 {
+  var tries = 0.0
+  for _, option in @options { tries += option.tries() }
+  tries
 }
 
 // Describes each option to the search, as it stands for one audience.
@@ -477,6 +508,7 @@ fn Planner.candidates(self, audience: Str) -> List<Candidate> {
   doubt = Doubt(@spreads(), @exploration)
   outlooks = List.filled_by(@options.size, index => @options.value_at(index).outlook(doubt))
   range = outlook.range_of(outlooks)
+  all_tries = @all_tries()
   due = List.filled_by(@lookahead, turn => @due(audience, turn))
   due_turns = @due_turns(audience)
   List.filled_by(@options.size, index => {
@@ -486,6 +518,8 @@ fn Planner.candidates(self, audience: Str) -> List<Candidate> {
       rest,
       closed_turns: @closed_turns(audience, @options.key_at(index), due, due_turns),
       is_newcomer: rest is none and not outlooks[index].has_responses(),
+      is_overdue: @exploration > 0.0
+        and @options.value_at(index).is_overdue(rest, @options.size, all_tries),
       first_scores: List.filled_by(
         @lookahead,
         turn => outlooks[index].first_score(rest, turn, range),

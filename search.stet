@@ -18,6 +18,8 @@ pub data Candidate {
   // A newcomer goes first, whatever its score. Otherwise every plan could put it off by one more
   // turn.
   is_newcomer: Bool,
+  // So does one that's overdue for a retry, unless a newcomer does.
+  is_overdue: Bool,
   // What its first use in the rotation is worth, by turn.
   first_scores: List<F64>,
   // What a further use is worth, by the rest since the one before.
@@ -35,15 +37,18 @@ type Search { candidates: [Candidate], shortlists: List<List<Size>> }
     is_shortlist(@candidates, turn, @shortlists.size, listed)
   }
 
-// A way to use one turn. A debut is the use of a newcomer in a rotation's first turn.
-type Move { index: Size, is_debut: Bool = false, score: F64, rest: Int? }
+// What a rotation's first turn is used for, from the most urgent to the least.
+type Opening = debut | retry | ordinary
+
+// A way to use one turn.
+type Move { index: Size, opening: Opening = :ordinary, score: F64, rest: Int? }
 
 // A whole rotation, and what its turns from some point on add up to.
-type Outcome { picks: List<Pick>, empty_turns: Size, has_debut: Bool = false, score: F64 }
+type Outcome { picks: List<Pick>, empty_turns: Size, opening: Opening = :ordinary, score: F64 }
 
 // Returns the rotation with the fewest empty turns. Of those it prefers one that starts with a
-// newcomer, and then the one with the highest score. Ties go to the higher score now, then the
-// longer rest, and then the earlier candidate.
+// newcomer, or else with a retry, and then the one with the highest score. Ties go to the higher
+// score now, then the longer rest, and then the earlier candidate.
 pub fn best_rotation(candidates: [Candidate], lookahead: Lookahead) -> List<Pick> {
   proved require has_scores(candidates, lookahead)
 
@@ -84,24 +89,28 @@ fn Candidate.allows(self, move: Move, turn: Size) -> Bool {
   (if move.rest is some(rest) { rest >= @min_rest } else { true }) and not @closed_turns.has(turn)
 }
 
+fn Candidate.opening(self) -> Opening {
+  if @is_newcomer { :debut } else if @is_overdue { :retry } else { :ordinary }
+}
+
 // Returns the move that uses a candidate for the first time in the rotation.
 fn first_use(candidates: [Candidate], index: Size, turn: Size) -> Move {
   candidate = candidates[index]
   Move {
     index,
-    is_debut: candidate.is_newcomer and turn == 0,
+    opening: if turn == 0 { candidate.opening() } else { :ordinary },
     score: candidate.first_scores[turn],
     rest: candidate.rest.map(rest => rest + turn),
   }
 }
 
 // Returns a key that sorts the better move first.
-fn Move.preference(self) -> (Bool, F64, Bool, Int) {
-  (not @is_debut, -@score, @rest is not none, -(@rest else 0))
+fn Move.preference(self) -> (Int, F64, Bool, Int) {
+  (Int(@opening), -@score, @rest is not none, -(@rest else 0))
 }
 
 fn Move.then(self, take later: Outcome) -> Outcome {
-  Outcome { ..later, has_debut: @is_debut, score: @score + discount * later.score }
+  Outcome { ..later, opening: @opening, score: @score + discount * later.score }
 }
 
 // Returns the best rotation that starts with these picks.
@@ -134,7 +143,7 @@ fn Search.best_after(self, picks: [Pick]) -> Outcome {
     }
   }
 
-  at = outcomes.find_min_by(outcome => (outcome.empty_turns, not outcome.has_debut, -outcome.score))
+  at = outcomes.find_min_by(outcome => (outcome.empty_turns, Int(outcome.opening), -outcome.score))
   outcomes.swap_remove(at else panic("there are moves"))
 }
 

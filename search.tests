@@ -6,6 +6,7 @@ data Sample {
   rest: Size? = none,
   closed_turns: List<Size> = [],
   is_newcomer: Bool = false,
+  is_overdue: Bool = false,
   scores: List<F64>,
 }
 
@@ -17,6 +18,7 @@ fn best_of(samples: [Sample], lookahead: Lookahead) -> List<Pick> {
     rest: sample.rest,
     closed_turns: sample.closed_turns,
     is_newcomer: sample.is_newcomer,
+    is_overdue: sample.is_overdue,
     first_scores: List.filled_by(
       lookahead,
       turn => sample.score(sample.rest.map(rest => rest + turn)),
@@ -61,6 +63,12 @@ test "the only candidate that a turn is open to is saved for it" {
 test "a newcomer goes first, however many others score more" {
   samples = List.filled(3, Sample { scores: [5.0] }) + [Sample { is_newcomer: true, scores: [1.0] }]
   expect best_of(samples, 2) == [some(3), some(0)]
+}
+
+test "a retry goes before any score, and after a newcomer" {
+  samples = List.filled(3, Sample { scores: [5.0] }) + [Sample { is_overdue: true, scores: [2.0] }]
+  expect best_of(samples, 2) == [some(3), some(0)]
+  expect best_of(samples + [Sample { is_newcomer: true, scores: [1.0] }], 2) == [some(4), some(0)]
 }
 
 test "equal options take turns, starting with the longest rested" {

@@ -24,7 +24,7 @@ pub fn Spread.add(edit self, reward: Reward) {
 pub data Doubt { typical: F64, typical_weight: F64, margin: F64 }
 
 // Returns the doubt for the rewards of several spreads together. It grows slowly with their number,
-// so an option that was unlucky at first is tried again in the end.
+// but steady rewards shrink it, so it isn't enough to bring an unlucky option back.
 pub fn Doubt.new(spreads: [Spread], exploration: F64) -> Doubt {
   // This is Chan's method, which does for whole spreads what Welford's does for one reward.
   var count = 0.0, mean = 0.0, squares = 0.0

@@ -4,7 +4,14 @@ import random
 import rotation { Booking, Curve, Planner }
 
 data Response { rest: Int, reward: F64 }
-data Option { name: Text, min_rest: Int, full_rest: Int, responses: List<Response> = [] }
+
+data Option {
+  name: Text,
+  min_rest: Int,
+  full_rest: Int,
+  responses: List<Response> = [],
+  choices_since_response: Int = 0,
+}
 
 // An audience's turns, oldest first. Each is an option's name, or `empty`.
 type History = List<Text>
@@ -119,7 +126,20 @@ fn Model.may_use(self, audience: Str, option: Option, history: [Text]) -> Bool {
     and not would_spoil
 }
 
-data Rotation { names: List<Text> = [], starts_with_newcomer: Bool = false, total: F64 = 0.0 }
+fn Option.tries(self) -> Int { @responses.size + @choices_since_response }
+
+fn Model.is_overdue(self, option: Option, history: [Text]) -> Bool {
+  tries = max(option.tries(), 1)
+  waited = option.rest(history) else (@options.sum(other => other.tries()) / tries)
+  @exploration > 0.0 and waited >= 40 * @options.size * tries
+}
+
+data Rotation {
+  names: List<Text> = [],
+  starts_with_newcomer: Bool = false,
+  starts_with_retry: Bool = false,
+  total: F64 = 0.0,
+}
 
 fn Rotation.empty_turns(self) -> Int { @names.count(name => name == empty) }
 
@@ -136,9 +156,11 @@ fn Model.rotations(
   var firsts = List<Rotation>()
   for index, option in @options {
     if not @may_use(audience, option, history) { continue }
+    is_newcomer = option.responses.is_empty() and not history.has(option.name)
     firsts.push(Rotation {
       names: [option.name],
-      starts_with_newcomer: option.responses.is_empty() and not history.has(option.name),
+      starts_with_newcomer: is_newcomer,
+      starts_with_retry: not is_newcomer and @is_overdue(option, history),
       total: scores[index][option.counted_rest(history)],
     })
   }
@@ -157,11 +179,17 @@ fn Model.expect_best_plan(self, planner: Planner, audience: Str) {
   allowed = @rotations(audience, @scores(planner), @histories[audience], @lookahead)
   planned = allowed.first_where(other => other.names == names) else panic("the plan isn't allowed")
   best = allowed.min_by(
-    other => (other.empty_turns(), not other.starts_with_newcomer, -other.total)
+    other => (
+      other.empty_turns(),
+      not other.starts_with_newcomer,
+      not other.starts_with_retry,
+      -other.total,
+    )
   ) else panic("there's always a rotation")
 
   expect planned.empty_turns() == best.empty_turns()
   expect planned.starts_with_newcomer == best.starts_with_newcomer
+  expect planned.starts_with_retry == best.starts_with_retry
   expect (planned.total - best.total).abs() < 1e-9
 }
 
@@ -210,11 +238,13 @@ fn Model.take_random_turn(edit self, edit planner: Planner, edit rng: random.Rng
   edit option = @options[rng.below(@options.size)]
   if rng.chance(0.2) {
     planner.record_choice(audience, option.name)
+    option.choices_since_response += 1
   } else {
     rest = option.counted_rest(@histories[audience])
     reward = F64(2 * rest + rng.between(-9, 5))
     planner.record(audience, option.name, reward)
     option.responses.push(Response { rest, reward })
+    option.choices_since_response = 0
   }
 
   @histories[audience].push(option.name)
@@ -349,5 +379,26 @@ test "with bars and bookings, no rotation beats the plan, and the lists agree" (
       expect planner.bookings(audience) == model.listed(audience)
       model.expect_best_plan(planner, audience)
     }
+  }
+}
+
+test "when options are overdue for a retry, no rotation beats the plan" (seed: u32) {
+  var rng = random.new(seed)
+  (lookahead, options) = [(1, 4), (2, 4), (3, 3), (5, 2)][rng.below(4)]
+  var model = Model { lookahead, exploration: [0.0, 0.5, 3.0][rng.below(3)] }
+  var planner = Planner(lookahead, model.exploration)
+  for name in 0..options { model.add_random_option(edit planner, "{name}", edit rng) }
+  for _ in 0..8 {
+    for _ in 0..rng.below(4) { model.take_random_turn(edit planner, edit rng) }
+
+    // Ann has the first option for a long time, and the others wait.
+    for _ in 0..rng.below(150) {
+      planner.record_choice("ann", "0")
+      model.options[0].choices_since_response += 1
+      model.histories["ann"].push("0")
+    }
+
+    for _ in 0..rng.below(5) { model.restrict_at_random(edit planner, edit rng) }
+    for audience, _ in model.histories { model.expect_best_plan(planner, audience) }
   }
 }

@@ -41,6 +41,13 @@ test "a curry that really is poor is retried only rarely" {
   expect 2 <= curries(dislikes_curry.dinners(three_dishes())) <= 40
 }
 
+test "a retry waits 40 turns for each option, times the tries that it has had" {
+  dinners = dislikes_curry.dinners(three_dishes(exploration: 1e-9))
+  turns = List.filled_by(dinners.size, turn => turn).filter(turn => dinners[turn] == "curry")
+  expect List.filled_by(turns.size - 1, at => turns[at + 1] - turns[at] - 1)
+    == [120, 240, 360, 480, 600]
+}
+
 test "nothing is retried at an exploration of 0" {
   expect curries(dislikes_curry.dinners(three_dishes(exploration: 0.0))) == 1
 }

@@ -47,8 +47,8 @@ fn expect_every_field_needed(planner: Planner) {
     json.try_decode<Planner>(without(save, path.map(name => name[..]))) is not none
   })
 
-  // An old save's options have neither of these, and neither holds any of a curve.
-  expect needless.filter(path => path is not ["options", _, "stet_version" | "spread"]) == []
+  // An old save's options have none of these, and none holds any of a curve.
+  expect needless.all(path => path is ["options", _, "stet_version" | "spread" | "unanswered"])
 }
 
 type Dish = soup | stew | pie
