@@ -1,5 +1,6 @@
 // Follows the plans while the responses come late, or never.
 import json
+import random
 import rotation { Planner, Receipt }
 import ./canteen { reopened }
 import ./crowd { Crowd }
@@ -54,5 +55,39 @@ test "saving the planner and its receipts after every turn changes no choice" {
     for at in 0..restarted.mail.size {
       restarted.mail[at].0 = json.decode<Receipt>(json.encode(restarted.mail[at].0))
     }
+  }
+}
+
+test "a short rest isn't tried again before any response has shown how it goes" (seed: u32) {
+  var rng = random.new(seed)
+  delay = rng.below(30)
+  var crowd = Crowd {
+    planner: Planner(rng.between(1, 5), exploration: [1e-9, 0.5, 3.0][rng.below(3)]),
+    audiences: rng.between(1, 2),
+    delay,
+  }
+
+  // Some options are there from the start, and the others join a rotation that has settled.
+  tops = List.filled_by(rng.between(3, 8), _ => 5.0 + 5.0 * rng.float())
+  recovery = rng.between(2, 8)
+  var options = 0, first_tries = Map<(Int, Size), Size>()
+  for turn in 0..200 {
+    while options < 3 or (options < tops.size and rng.chance(0.03)) {
+      crowd.planner.add_option("{options}")
+      options += 1
+    }
+
+    _ = crowd.serve_next((option, rest) => {
+      // With three options or more, taking them in order never needs a rest under 2.
+      if rest is some(turns) and turns < 2 {
+        first = first_tries.get_or_insert((option, turns), turn)
+
+        // Once a response has come, it speaks for the longer rests too, since a curve never falls.
+        earliest = min(first, first_tries.get((option, 0)) else first)
+        expect turn == first or turn > earliest + delay
+      }
+
+      tops[option] * F64(min(rest else recovery, recovery)) / F64(recovery)
+    })
   }
 }
