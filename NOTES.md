@@ -21,7 +21,7 @@ None.
 15. Changing a minimum rest changes no curve, full rest, bar or booking, nobody's rests and no other option's settings.
 16. After a minimum rest is changed, plans are those of a planner that had the new minimum and the same full rest from the start, and was told the same choices and responses.
 17. With exploration above 0, an option that's ready is never given up for good because of one rating, however steady the other ratings are.
-18. No retry breaks rule 1, 2 or 11.
+18. No retry, and no wait for a response, breaks rule 1, 2 or 11.
 
 ## Other rules that a user would notice
 - Rest is counted in the audience's own turns, and not by the clock. A caller who wants days takes or skips one turn a day.
@@ -30,7 +30,8 @@ None.
 - A receipt that's reported twice counts twice.
 - A removal may go through all the options and all the bookings, since they're removed a few at a time.
 - A turn is never left empty while an option is ready, even if its reward is negative. The rotation with the fewest empty turns wins, and reward decides among those.
-- An option with no responses goes first for an audience that has never had it, unless that turn is booked, it isn't ready, or saving it avoids an empty turn. Of several such newcomers, the one whose rotation earns most goes first. After that, until a response comes, it's assumed to recover from the worst of the other options' scores to the best.
+- An option with no responses goes first for an audience that has never had it, unless that turn is booked, it isn't ready, or saving it avoids an empty turn. Of several such newcomers, the one whose rotation earns most goes first. After that, until a response comes, it's assumed to recover from the worst of the other options' scores to the best, less the cost of a short rest while it's waiting.
+- An option waits for one try at a time. Any response at that rest ends the wait, whoever it's from. A choice that's off the plan, or a first use, starts a wait as any other does.
 - Of several options that are overdue for a retry, the one whose rotation earns most goes first. Only a plan's first turn is kept for a retry, so its later turns don't show one that's coming.
 - Ties go to the option that scores more now, then the one that has rested longest, and then the one that was added first.
 - A first use counts as a use at the full rest.

@@ -117,6 +117,13 @@ If a retry's response is late or never comes, it still counts as a try, and the 
 
 The limit is that it's slow, and the poor rating still counts. Among 50 options, the first retry takes 2,000 turns. Among three, with the others at a steady 4 stars, a curry that got a 3 and then 5s was the favorite after one retry, and one that got a 1 after two, which took 365 turns. One that always got 1 was chosen 6 times in 2,000 turns.
 
+### Waiting for a late response
+**Once an option is used at a rest that has had no responses, it's assumed to need its rest until a response at that rest comes, or 50 turns have passed.** Meanwhile, each rest that has had no responses scores as the next shorter one that has, and not the next longer. If there's none shorter, the option is assumed to recover from the worst score, and rests of 0 to 2 score below that. The wait is shared by all audiences, and each one's turns count toward the 50 when it next has the option. At an exploration of 0 nothing waits.
+
+The wait only lowers scores, so the option is still used if it's booked or nothing else is ready. Three reminders that were worth 9, 8 and 7 after a rest of 2, and nothing after 0, earned 7.7 a turn over 100 turns with responses 0, 7, 14 or 30 turns late, against 8.0 in order. None came more than twice in a row. When they didn't tire, the best took all of the last 100 of 500 turns.
+
+If the response never comes, the option is held back for the 50 turns and may then be tried again, so report every response that you can. The limit is that one response ends the wait. If it's misleading, or a high exploration doubts it, that rest can be repeated until more come in: with responses 14 turns late, the reminders earned 6.7 at an exploration of 1, and 6.4 at 2.
+
 ### Where it does poorly
 The plan is the best for the turns that it covers, which isn't always the best in the long run. Faint signals take a while: in simulations with clicks on about 1 turn in 20, it took thousands of turns to beat taking the options in order.
 

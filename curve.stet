@@ -45,6 +45,11 @@ pub fn counted_rest(rest: Size?, full_rest: Size) -> Size { min(rest else full_r
 
 pub fn Responses.new() -> Responses { Responses { by_rest: [], count: 0 } }
 
+// Returns the longest rest that has had a response, of this one and those that are shorter.
+pub fn Responses.longest_rest_up_to(self, rest: Size) -> Size? {
+  @by_rest[..@by_rest.partition_point(step => step.rest <= rest)].last()?.rest
+}
+
 pub spec fn Responses.count_at(self, rest: Int) -> Int {
   @by_rest.sum(step => if step.rest == rest { step.responses } else { 0 })
 }

@@ -1,15 +1,31 @@
 // Says what an option is worth to the planner after any rest.
 
-import ./curve { Responses, Step }
+import ./curve { Responses }
 import ./spread { Doubt }
 
 // The worst and the best score of the options that have had responses.
 pub data Range { worst: F64, best: F64 }
 
-pub type Outlook { seen: [Step], curve: curve.Curve?, full_rest: Size, doubt: Doubt }
+// What it costs to repeat an option at once while it's waiting, in ranges of the scores. That's
+// more than a whole rotation of the longest lookahead could gain by it.
+const impatience = 8.0
 
-pub fn Outlook.new(responses: Responses, full_rest: Size, doubt: Doubt) -> Outlook {
-  Outlook { seen: responses.by_rest, curve: responses.fit(), full_rest, doubt }
+// An option `is_waiting` while the response to a try of a new rest is on its way.
+pub type Outlook {
+  responses: read Responses,
+  curve: curve.Curve?,
+  full_rest: Size,
+  doubt: Doubt,
+  is_waiting: Bool,
+}
+
+pub fn Outlook.new(
+  responses: Responses,
+  full_rest: Size,
+  doubt: Doubt,
+  is_waiting: Bool = false,
+) -> Outlook {
+  Outlook { responses, curve: responses.fit(), full_rest, doubt, is_waiting }
 }
 
 pub fn range_of(outlooks: [Outlook]) -> Range {
@@ -31,7 +47,21 @@ pub fn Outlook.first_score(self, rest: Size?, wait: Size, others: Range) -> F64 
 // less, which the search relies on.
 pub fn Outlook.score(self, rest: Size?, others: Range) -> F64 {
   counted = curve.counted_rest(rest, @full_rest)
+  if @is_waiting { return @waiting_score(counted, others) }
   @learned_score(counted) else @assumed_score(counted, others)
+}
+
+// While an option is waiting, a rest with no responses scores as the next shorter one that has
+// some. With none shorter, the option is assumed to be tired. The cost falls steeply with rest, so
+// options that are all waiting take turns, and none is worn out to rest the others.
+fn Outlook.waiting_score(self, rest: Size, others: Range) -> F64 {
+  if @responses.longest_rest_up_to(rest) is some(known) {
+    return @learned_score(known) else panic("it has responses")
+  }
+
+  if rest == @full_rest { return others.best }
+  cost = impatience * (others.best - others.worst) / F64(1 + rest).powi(2)
+  @assumed_score(rest, others) - cost
 }
 
 // Returns the most that the reward could plausibly be, which nears the fitted reward as responses
@@ -40,7 +70,8 @@ fn Outlook.learned_score(self, rest: Size) -> F64? {
   fitted = try @curve
   var score = @doubt.upper_bound(fitted.reward_at(rest), 0)
   var responses_up_to_step = 0
-  too_short = @seen[..@seen.partition_point(step => step.rest < rest)].sum(step => step.responses)
+  seen = @responses.by_rest
+  too_short = seen[..seen.partition_point(step => step.rest < rest)].sum(step => step.responses)
   for step in fitted.steps {
     responses_up_to_step += step.responses
     if step.rest < rest { continue }
@@ -50,9 +81,11 @@ fn Outlook.learned_score(self, rest: Size) -> F64? {
   score
 }
 
-// An option with no responses is assumed to recover from the worst of the others to the best. So
-// it isn't repeated while its first response is on its way, or dropped if that never comes.
+// Short of its first responses, an option is assumed to recover from the worst score to theirs, or
+// to the best if it has none. So it isn't dropped if a response never comes.
 fn Outlook.assumed_score(self, rest: Size, others: Range) -> F64 {
-  recovered = if rest == @full_rest { 1.0 } else { (F64(rest) / F64(@full_rest)).sqrt() }
-  others.best - (others.best - others.worst) * (1.0 - recovered)
+  recovery = @responses.by_rest.first()?.rest else @full_rest
+  top = @learned_score(recovery) else others.best
+  recovered = if rest == recovery { 1.0 } else { (F64(rest) / F64(recovery)).sqrt() }
+  top - (top - others.worst) * (1.0 - recovered)
 }

@@ -72,3 +72,26 @@ test "more rest never scores less, and with no doubt the score is the fitted cur
     }
   }
 }
+
+test "while an option is waiting, a rest with no responses is assumed to be tiring" {
+  responses = responses_of([(4, 6.0), (6, 9.0)])
+  outlook = Outlook(responses, full_rest: 9, doubt: with_margin(0.0), is_waiting: true)
+  others = Range { worst: 2.0, best: 10.0 }
+  expect [0, 1, 4, 5, 6, 9].map(rest => outlook.score(rest, others))
+    == [-62.0, -12.0, 6.0, 6.0, 9.0, 9.0]
+}
+
+test "while an option is waiting, more rest still never scores less" (
+  reports: List<(ShortRest, i8)>,
+  other_reports: List<(ShortRest, i8)>,
+  margin: u8,
+) {
+  all = [reports, other_reports].map(
+    some_reports => responses_of(some_reports.map(((rest, reward)) => (Int(rest), F64(reward))))
+  )
+  outlooks = all.map(responses => Outlook(responses, 6, with_margin(F64(margin)), is_waiting: true))
+  others = range_of(outlooks)
+  for rest in 0..8 {
+    expect outlooks[0].score(rest, others) <= outlooks[0].score(rest + 1, others)
+  }
+}

@@ -15,6 +15,7 @@ import ./curve { Responses }
 import ./outlook { Outlook }
 import ./search { Candidate }
 import ./spread { Doubt, Spread }
+import ./trial { Trial }
 
 pub type Reward = curve.Reward
 
@@ -79,6 +80,7 @@ type Option {
   spread: Spread = Spread(),
   // How often it has been chosen since its latest response.
   unanswered: Size = 0,
+  trial: Trial? = none,
 }
   claim every step in @responses.by_rest { step.rest <= @full_rest }
   claim @spread.count <= @responses.count
@@ -366,12 +368,12 @@ pub fn Planner.record_choice(edit self, audience: Str, option: Str) -> ignorable
   claim @options.keys() == (old @options).keys() and keeps_other_options(old self, self, option)
   claim if succeeds {
     now = @options[option]
-    identical(now, Option { ..old @options[option], unanswered: now.unanswered })
+    identical(now, Option { ..old @options[option], unanswered: now.unanswered, trial: now.trial })
   }
 
   if not @options.has(option) { fail :unknown_option(option) }
   receipt = Receipt { option, rest: @rest(audience, option) }
-  @options[option].unanswered += 1
+  @options[option].choose(receipt.rest)
   @audiences.get_or_insert(audience, Audience()).use(option)
   @advance_calendar(audience)
   receipt
@@ -453,10 +455,21 @@ fn Planner.advance_calendar(edit self, audience: Str) {
   if calendar.is_empty() { @calendars.swap_remove(audience) }
 }
 
+fn Option.choose(edit self, rest: Size?) {
+  counted = curve.counted_rest(rest, @full_rest)
+  @unanswered += 1
+  @trial = @trial?.after(rest)
+  if @trial is none and @responses.longest_rest_up_to(counted) != counted {
+    @trial = Trial { rest: counted, turns_waited: 0 }
+  }
+}
+
 fn Option.learn(edit self, rest: Size?, reward: Reward) {
-  @responses.add(curve.counted_rest(rest, @full_rest), reward)
+  counted = curve.counted_rest(rest, @full_rest)
+  @responses.add(counted, reward)
   @spread.add(reward)
   @unanswered = 0
+  if @trial?.rest == counted { @trial = none }
 }
 
 // A choice counts before its response comes, so that a retry isn't made again in the meantime.
@@ -470,7 +483,12 @@ fn Option.is_overdue(self, rest: Size?, options: Size, all_tries: F64) -> Bool {
   waited >= retry_wait * F64(options) * tries
 }
 
-fn Option.outlook(self, doubt: Doubt) -> Outlook { Outlook(@responses, @full_rest, doubt) }
+fn Planner.outlook(self, audience: Str, index: Size, doubt: Doubt) -> Outlook {
+  option = @options.value_at(index)
+  is_waiting =
+    @exploration > 0.0 and option.trial?.after(@rest(audience, @options.key_at(index))) is not none
+  Outlook(option.responses, option.full_rest, doubt, is_waiting)
+}
 
 // Returns the spreads that count toward exploration. An old save's can't be divided among its
 // options, so it only counts while none of its rewards is for an option that has been removed.
@@ -506,7 +524,7 @@ fn Planner.candidates(self, audience: Str) -> List<Candidate> {
   }
 
   doubt = Doubt(@spreads(), @exploration)
-  outlooks = List.filled_by(@options.size, index => @options.value_at(index).outlook(doubt))
+  outlooks = List.filled_by(@options.size, index => @outlook(audience, index, doubt))
   range = outlook.range_of(outlooks)
   all_tries = @all_tries()
   due = List.filled_by(@lookahead, turn => @due(audience, turn))

@@ -46,6 +46,25 @@ test "a favorite that doesn't tire is repeated once late responses show it" {
   expect send(edit crowd, 500, recovery: 0).last_items(100).count(one => one.reminder == 0) >= 90
 }
 
+test "a try whose response never comes is made again after 50 turns" {
+  var crowd = three_reminders(delay: 0), tries = List<Size>()
+  for turn in 0..200 {
+    _ = crowd.serve_next((reminder, rest) => {
+      if reminder != 0 or rest != 0 { return worth(reminder, rest, recovery: 2) }
+      tries.push(turn)
+      none
+    })
+  }
+
+  expect tries.size == 4
+  for at in 1..tries.size { expect 50 < tries[at] - tries[at - 1] <= 55 }
+}
+
+test "nothing waits for a response at an exploration of 0" {
+  var crowd = three_reminders(delay: 14, exploration: 0.0)
+  expect longest_run(send(edit crowd, 100, recovery: 2)) == 16
+}
+
 test "saving the planner and its receipts after every turn changes no choice" {
   var steady = three_reminders(delay: each(7, 14, 30))
   var restarted = copy steady

@@ -11,6 +11,9 @@ data Option {
   full_rest: Int,
   responses: List<Response> = [],
   choices_since_response: Int = 0,
+  // The latest rest that was tried before it had a response, and the gaps between choices since.
+  tried_rest: Int? = none,
+  gaps: List<Int> = [],
 }
 
 // An audience's turns, oldest first. Each is an option's name, or `empty`.
@@ -40,6 +43,23 @@ fn Option.counted_rest(self, history: [Text]) -> Int {
   if @rest(history) is some(rest) and rest < @full_rest { rest } else { @full_rest }
 }
 
+fn Option.is_waiting(self, history: [Text]) -> Bool {
+  @tried_rest is some(tried)
+    and not @responses.any(seen => seen.rest == tried)
+    and @gaps.sum() + 1 + (@rest(history) else 0) <= 50
+}
+
+fn Option.choose(edit self, history: [Text]) {
+  rest = @counted_rest(history)
+  @choices_since_response += 1
+  if @is_waiting(history) {
+    @gaps.push(1 + (@rest(history) else 0))
+  } else {
+    @tried_rest = if @responses.any(seen => seen.rest == rest) { none } else { rest }
+    @gaps.clear()
+  }
+}
+
 // An estimate from some number of responses, with its bonus for exploration.
 fn Model.with_bonus(self, estimate: F64, responses: Int) -> F64 {
   rewards = @options.flat_map(option => option.responses.map(seen => seen.reward))
@@ -63,7 +83,7 @@ fn Model.learned_score(self, option: Option, curve: Curve, rest: Int) -> F64 {
 
 // Returns each option's scores, by rest up to its full one, from the curves that the planner
 // fitted.
-fn Model.scores(self, planner: Planner) -> List<List<F64>> {
+fn Model.scores(self, planner: Planner, audience: Str) -> List<List<F64>> {
   learned = @options.map(option => planner.curve(option.name).map(curve => {
     List.filled_by(option.full_rest + 1, rest => @learned_score(option, curve, rest))
   }))
@@ -71,13 +91,25 @@ fn Model.scores(self, planner: Planner) -> List<List<F64>> {
   all = learned.flat_map(scores => scores else [])
   (worst, best) = (all.min() else 0.0, all.max() else 0.0)
   List.filled_by(@options.size, index => {
-    full_rest = @options[index].full_rest
-    tired = List.filled_by(
-      full_rest,
-      rest => worst + (best - worst) * (F64(rest) / F64(full_rest)).sqrt(),
-    )
-    learned[index] else (tired + [best])
+    option = @options[index]
+    full_rest = option.full_rest
+    usual = learned[index] else (recovering(worst, best, full_rest) + [best])
+    if @exploration == 0.0 or not option.is_waiting(@histories[audience]) { return usual }
+
+    heard = option.responses.map(seen => seen.rest)
+    first_heard = heard.min() else full_rest
+    tired = recovering(worst, usual[first_heard], first_heard)
+    List.filled_by(full_rest + 1, rest => if rest < first_heard {
+      tired[rest] - 8.0 * (best - worst) / F64((rest + 1) * (rest + 1))
+    } else {
+      usual[heard.filter(shorter => shorter <= rest).max() else full_rest]
+    })
   })
+}
+
+// Returns the scores that are assumed for the rests that are short of a recovery.
+fn recovering(worst: F64, top: F64, recovery: Int) -> List<F64> {
+  List.filled_by(recovery, rest => worst + (top - worst) * (F64(rest) / F64(recovery)).sqrt())
 }
 
 fn Model.is_barred(self, audience: Str, option: Str, turn: Int) -> Bool {
@@ -176,7 +208,7 @@ fn Model.rotations(
 fn Model.expect_best_plan(self, planner: Planner, audience: Str) {
   names: List<Text> =
     planner.plan(audience).rotation.map(choice => if choice is :use(name) { name } else { empty })
-  allowed = @rotations(audience, @scores(planner), @histories[audience], @lookahead)
+  allowed = @rotations(audience, @scores(planner, audience), @histories[audience], @lookahead)
   planned = allowed.first_where(other => other.names == names) else panic("the plan isn't allowed")
   best = allowed.min_by(
     other => (
@@ -236,9 +268,9 @@ fn Model.take_random_turn(edit self, edit planner: Planner, edit rng: random.Rng
   }
 
   edit option = @options[rng.below(@options.size)]
+  option.choose(@histories[audience])
   if rng.chance(0.2) {
     planner.record_choice(audience, option.name)
-    option.choices_since_response += 1
   } else {
     rest = option.counted_rest(@histories[audience])
     reward = F64(2 * rest + rng.between(-9, 5))
@@ -394,7 +426,7 @@ test "when options are overdue for a retry, no rotation beats the plan" (seed: u
     // Ann has the first option for a long time, and the others wait.
     for _ in 0..rng.below(150) {
       planner.record_choice("ann", "0")
-      model.options[0].choices_since_response += 1
+      model.options[0].choose(model.histories["ann"])
       model.histories["ann"].push("0")
     }
 

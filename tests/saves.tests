@@ -48,7 +48,9 @@ fn expect_every_field_needed(planner: Planner) {
   })
 
   // An old save's options have none of these, and none holds any of a curve.
-  expect needless.all(path => path is ["options", _, "stet_version" | "spread" | "unanswered"])
+  expect needless.all(path => {
+    path is ["options", _, "stet_version" | "spread" | "unanswered" | "trial"]
+  })
 }
 
 type Dish = soup | stew | pie

@@ -1,0 +1,19 @@
+// Times the wait for a response, after an option is tried at a rest that has had none.
+
+import json { Json }
+
+// A response may never come, so the wait ends after this many turns.
+const patience = 50
+
+// `turns_waited` runs up to the option's latest choice. The audience that tried it may never come
+// back, so each choice of the option adds the turns that its own audience has had since the last.
+pub data Trial { rest: Size, turns_waited: Size }
+
+pub Trial is Json
+
+// Returns the trial as of an audience's coming turn, given the option's rest for that audience, or
+// none if the wait is over by then.
+pub fn Trial.after(self, rest: Size?) -> Trial? {
+  turns_waited = @turns_waited + (rest else 0) + 1
+  if turns_waited <= patience { Trial { ..self, turns_waited } } else { none }
+}
