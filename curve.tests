@@ -1,3 +1,5 @@
+import random
+
 fn fitted(responses: [(Int, F64)]) -> Curve {
   var kept = Responses()
   for (rest, reward) in responses { kept.add(rest, reward) }
@@ -64,4 +66,28 @@ test "the curve never falls, whatever the rewards" (responses: List<(ShortRest, 
   if responses.is_empty() { return }
   rewards = first_rewards(fitted(responses.map(((rest, reward)) => (Int(rest), F64(reward)))), 9)
   for rest in 1..rewards.size { expect rewards[rest - 1] <= rewards[rest] }
+}
+
+// Division rounds once, so this is the nearest float to the true mean, however they were pooled.
+test "each step of whole or half rewards is exactly their total over their number" (
+  responses: List<(ShortRest, i32)>,
+) {
+  if responses.is_empty() { return }
+  var shortest = 0
+  for step in fitted(responses.map(((rest, halves)) => (Int(rest), F64(halves) / 2.0))).steps {
+    own = responses.filter(response => shortest <= response.0 <= step.rest)
+    expect step.reward == F64(own.sum(response => Int(response.1))) / F64(2 * own.size)
+    shortest = step.rest + 1
+  }
+}
+
+test "the mean stays exact over 100,000 responses" {
+  offset = each(0.0, 1e9)
+  var responses = Responses(), rng = random.new(1), total = 0.0
+  for count in 1..=100_000 {
+    reward = offset + F64(rng.below(11)) / 2.0
+    responses.add(0, reward)
+    total += reward
+    expect responses.by_rest[0].reward == total / F64(count)
+  }
 }
