@@ -22,6 +22,7 @@ None.
 16. After a minimum rest is changed, plans are those of a planner that had the new minimum and the same full rest from the start, and was told the same choices and responses.
 17. With exploration above 0, an option that's ready is never given up for good because of one rating, however steady the other ratings are.
 18. No retry, and no wait for a response, breaks rule 1, 2 or 11.
+19. The same clicks, or whole or half stars, at the same rests give the same curve in any order.
 
 ## Other rules that a user would notice
 - Rest is counted in the audience's own turns, and not by the clock. A caller who wants days takes or skips one turn a day.

@@ -108,7 +108,9 @@ Each curve is the closest fit to the responses that never falls (isotonic regres
 3. Starting with a retry, as below.
 4. The highest total, counting each turn as 0.9 of the one before. A booked turn counts too, at the rest that its option would have. This also decides which of several newcomers or retries goes first.
 
-It uses no clock and no randomness.
+It uses no clock and no randomness. A tie goes to the option that scores more now, then the one that has rested longest, and then the one that was added first.
+
+The same ratings at the same rests tie in any order if they're clicks, or whole or half numbers, and their sizes add up to no more than 10^14 for an option. Other fractions, such as 0.1, are rounded as they're added, so their order can change a mean's last digits and settle a tie. Report those in a smaller unit, as whole numbers. A mean that an earlier release saved keeps the rounding that it has.
 
 ### Retrying an unlucky option
 **An option is retried, whatever its score, once it has rested 40 turns for each option that there is, times the tries that it has had.** Of three dishes, one that was rated once is retried after 120 turns, then after 240 more, and so on. Its tries are its responses, and any choices of it since the latest one. An audience that has never had it counts the mean gap between its tries as its rest, which is all the options' tries divided by its own. Any exploration above 0 gives the same waits, and at 0 there are no retries.

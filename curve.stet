@@ -138,21 +138,21 @@ pub proof fn agrees_with_steps(curve: Curve) {
   claim every step in curve.steps { curve.reward_at(step.rest) == step.reward }
 }
 
+// A mean is worked out afresh from the totals, so that the order of its rewards doesn't matter.
 fn pooled(shorter: Step, longer: Step) -> Step {
   responses = shorter.responses + longer.responses
+  mean = (shorter.total() + longer.total()) / F64(responses)
 
-  // Moving at most halfway from the heavier mean keeps the result between the two despite rounding,
-  // and leaves equal means exactly as they were.
-  (heavy, light) = if shorter.responses >= longer.responses {
-    (shorter, longer)
-  } else {
-    (longer, shorter)
-  }
+  // A total that isn't exact could put the mean just outside the two, even if they're equal.
+  (low, high) = (min(shorter.reward, longer.reward), max(shorter.reward, longer.reward))
+  Step { rest: longer.rest, reward: mean.clamp(low, high), responses }
+}
 
-  share = F64(light.responses) / F64(responses)
-  Step {
-    rest: longer.rest,
-    reward: heavy.reward + (light.reward - heavy.reward) * share,
-    responses,
-  }
+// Returns the sum of a step's rewards. Multiplying the mean back only spoils the last two of its 53
+// bits, so rounding off four restores any sum that fits in 49, as one of whole or half rewards does
+// up to 2^48. If the result doesn't give the same mean, the sum wasn't one of those.
+fn Step.total(self) -> F64 {
+  product = @reward * F64(@responses)
+  rounded = F64.from_bits((product.bits() + 8) & ~15)
+  if rounded / F64(@responses) == @reward { rounded } else { product }
 }
