@@ -87,3 +87,38 @@ test "an old planner opens inside a caller's own record" {
   save = without(old_save, ["options", "pie"])
   expect json.decode<Canteen>("\{\"planner\":{save}}").planner == json.decode<Planner>(save)
 }
+
+data SavedCanteen { planner: Planner }
+
+SavedCanteen is Json { is_saved = true }
+
+fn fish_planner() -> Planner {
+  var planner = Planner()
+  planner.add_option("fish", min_rest: 2)
+  planner.record("ann", "fish", 9.0)
+  planner.bar("tom", "fish")
+  planner.book("bob", "fish", turn: 3)
+  planner
+}
+
+// That planner in a plain record, as the last release before retries wrote it.
+const plain_fish = `{"planner":{"options":{"fish":{"min_rest":2,"full_rest":102,"responses":{"by_rest":[{"rest":102,"reward":9,"responses":1}],"count":1},"spread":{"count":1,"mean":9,"squares":0}}},`
+  + `"audiences":{"ann":{"turns":1,"last_used":{"fish":0}}},`
+  + `"spread":{"count":0,"mean":0,"squares":0},"lookahead":5,"exploration":0.5,`
+  + `"calendars":{"tom":{"now":0,"barred":["fish"],"barred_spans":{},"bookings":[]},`
+  + `"bob":{"now":0,"barred":[],"barred_spans":{},"bookings":[[3,"fish"]]}}}}`
+
+fn field_by_itself(record: Str) -> Planner { json.parse(record).at("planner").decode<Planner>() }
+
+test "a planner from a plain record opens by itself, and in a record that's marked as saved" {
+  planner = fish_planner()
+  text = each(json.encode(Canteen { planner }), plain_fish)
+  opened = each(field_by_itself(text), json.decode<SavedCanteen>(text).planner)
+  expect opened == planner
+  for audience in ["ann", "bob", "tom"] { expect opened.plan(audience) == planner.plan(audience) }
+}
+
+test "the fish's responses still can't be cut out of a planner that's saved by itself" {
+  damaged = without(json.encode(fish_planner()), ["options", "fish", "responses"])
+  expect json.decode<Planner>(damaged) fails json.Error { .. }
+}
