@@ -122,3 +122,43 @@ test "the fish's responses still can't be cut out of a planner that's saved by i
   damaged = without(json.encode(fish_planner()), ["options", "fish", "responses"])
   expect json.decode<Planner>(damaged) fails json.Error { .. }
 }
+
+// The reports may have no responses, and the soup may be removed, with an old save's rewards.
+fn planner_after(is_from_old_save: Bool, reports: [(Dish, i8?)], removes_soup: Bool) -> Planner {
+  var planner = if is_from_old_save { json.decode<Planner>(old_save) } else { fish_planner() }
+  for (dish, response) in reports {
+    if planner.min_rest(dish.name) is none { planner.add_option(dish.name) }
+    receipt = planner.record_choice("ann", dish.name)
+    if response is some(reward) { planner.record_response(receipt, F64(reward)) }
+  }
+
+  if removes_soup and planner.min_rest("soup") is not none { planner.remove_option("soup") }
+  planner
+}
+
+test "however a planner was saved, it reads back the same by itself or in a saved record" (
+  is_from_old_save: Bool,
+  reports: List<(Dish, i8?)>,
+  removes_soup: Bool,
+) {
+  planner = planner_after(is_from_old_save, reports, removes_soup)
+  plain = json.encode(Canteen { planner })
+  expect json.decode<Canteen>(plain).planner == planner
+  alone = "\{\"planner\":{json.encode(planner)}}"
+  for text in [plain, json.encode(SavedCanteen { planner }), alone] {
+    expect field_by_itself(text) == planner and json.decode<SavedCanteen>(text).planner == planner
+    expect json.decode_saved<SavedCanteen>(text).planner == planner
+  }
+}
+
+test "a planner from a plain record is refused anywhere if an option's responses are cut out" (
+  is_from_old_save: Bool,
+  reports: [(Dish, i8?); 4],
+) {
+  planner = planner_after(is_from_old_save, reports, removes_soup: false)
+  path = ["planner", "options", if is_from_old_save { "soup" } else { "fish" }, "responses"]
+  damaged = without(json.encode(Canteen { planner }), path)
+  expect field_by_itself(damaged) fails json.Error { .. }
+  expect json.decode<SavedCanteen>(damaged) fails json.Error { .. }
+  expect json.decode<Canteen>(damaged) fails json.Error { .. }
+}
