@@ -1,7 +1,7 @@
 # Notes
 
 ## Open questions about the spec
-None.
+**Is it worth opening a planner that was saved by itself inside a plain record?** For now it's refused, and README.md shows how to read it. Stet refuses a version in a plain record, and both ways round that have a price. A reader that's written by hand loses the proof that a save reads back the same. An option with no version of Stet's keeps the proof, but `stet accept` then wants the old saves declared lost, though they open, and a caller's own saved/ records the same types.
 
 ## Rules that must always hold
 1. No option is chosen in a turn in which it's barred, or before its minimum rest has passed, now or later in the planned rotation, booked or not.
@@ -10,7 +10,7 @@ None.
 4. One audience's choices never change another audience's rest counts.
 5. A call that's refused changes nothing.
 6. A favorite is saved for later when that earns more over the turns that are planned, unless it has to go first as a newcomer or a retry.
-7. Every save that a planner writes is read back the same, bars and bookings included, and every old one opens with the same options, order, settings, curves and rests, and no bars or bookings. A new one is refused if an option's responses have been left out. Any is refused if it has responses beyond an option's full rest, or more responses than its spreads of rewards have counted.
+7. Every save that a planner writes is read back the same, bars and bookings included, by itself or in a record that's marked as saved, however it was written. Every old one opens with the same options, order, settings, curves and rests, and no bars or bookings. A new one is refused if an option's responses have been left out, unless it came from a plain record and that option has had none outside an old save. Any is refused if it has responses beyond an option's full rest, or more responses than its spreads of rewards have counted.
 8. A step of the search takes no longer for more options, however many are resting.
 9. Once an option is removed, the rewards that were reported for it make no difference to any plan, however large they were. Rewards that came in an old save are the one exception.
 10. Removing an option changes no other option's curve, and nobody's rests. It cancels its own bookings, and lifts no bar.

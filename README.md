@@ -99,7 +99,22 @@ A report, an addition, a change of minimum rest, a removal, a bar, a lift, a boo
 
 Saves keep bars and bookings, and every earlier save opens with none. A planner that has none is saved just as before, so a save that has had them all cut out opens too. **Don't go back to the release before bars and bookings once you use them:** it opens such a save, and drops them without a word.
 
-An old save, whose options have no `stet_version`, still opens. If it lacks an option's responses, that option has no curve. Its rewards count toward exploration as one lot, until any option that had some of them is removed, whether before the save or after. Then none of them counts toward exploration, though they stay in the other options' curves. So the cure for a wild reward, below, works on an old save too. Releases that wrote old saves can't read new ones.
+A planner can be saved inside a record of your own. However it was saved, it opens by itself, and inside a record that says `is_saved = true`. **One that was saved by itself, or in such a record, doesn't open inside a plain record,** since Stet refuses its options' `stet_version` there. Mark your record as saved, or read that field by itself:
+
+```stet
+import json { Json }
+import choices/rotation { Planner }
+
+data Canteen { planner: Planner }
+Canteen is Json { is_saved = true }  // This opens a planner however it was saved.
+
+fn open_canteen(text: Str) -> Canteen { json.decode<Canteen>(text) }
+
+// So does this, and your record can stay plain.
+fn open_planner(text: Str) -> Planner { json.parse(text).at("planner").decode<Planner>() }
+```
+
+An old save, whose options have no `spread`, still opens. If it has no `stet_version` either, and lacks an option's responses, that option has no curve. A plain record's options have no version, so when it's read in another way, the same goes for one whose only responses came in an old save. Its rewards count toward exploration as one lot, until any option that had some of them is removed, whether before the save or after. Then none of them counts toward exploration, though they stay in the other options' curves. So the cure for a wild reward, below, works on an old save too. Releases that wrote old saves can't read new ones.
 
 ## How it decides
 Each curve is the closest fit to the responses that never falls (isotonic regression). For planning, a rest with few responses gets a bonus, which shrinks as more come in. An option with no responses is assumed to recover from the worst of the others' scores to the best. Of the rotations that keep the minimum rests, the bars and the bookings, the planner picks by these, in order:
@@ -177,7 +192,7 @@ These hold for every call that doesn't panic, on a new planner or one that was r
 - A bar or a lift is refused exactly when its option is unknown or its turns are backward.
 - A booking is refused exactly when its option is unknown or one of its three reasons applies, and it gives the first.
 - A new minimum rest is refused exactly when its option is unknown or a booking leaves no room for it, and then it names such a booking. No booking stops the same minimum or a shorter one.
-- A planner or a receipt that's saved by itself reads back the same, with the options in the same order. That doesn't cover a planner inside a record of your own. If that record doesn't say `is_saved = true`, the planner is written in another form, and has to be read back inside such a record.
+- A planner or a receipt that's saved by itself reads back the same, with the options in the same order. Inside a record of your own, that's only tested.
 
 ## What's only tested
 - That a curve is the closest fit, against the textbook formula, and that each step is the mean of its responses.

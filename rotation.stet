@@ -90,13 +90,29 @@ pub Option is Json {
   omits_defaults = true
 
   fn upgrade(take old: OptionV1) -> Option {
-    Option { min_rest: old.min_rest, full_rest: old.full_rest, responses: old.responses }
+    Option {
+      min_rest: old.min_rest,
+      full_rest: old.full_rest,
+      responses: old.responses,
+      spread: old.spread,
+      unanswered: old.unanswered,
+      trial: old.trial,
+    }
   }
 }
 
-// An option as an old save has it.
-type OptionV1 { min_rest: Size, full_rest: Size, responses: Responses = Responses() }
+// An option that was saved with no version. It's from an old save, or from inside a caller's record
+// that doesn't say `is_saved`, so this needs every field that Option has.
+type OptionV1 {
+  min_rest: Size,
+  full_rest: Size,
+  responses: Responses = Responses(),
+  spread: Spread = Spread(),
+  unanswered: Size = 0,
+  trial: Trial? = none,
+}
   claim every step in @responses.by_rest { step.rest <= @full_rest }
+  claim @spread.count <= @responses.count
 
 pub OptionV1 is Json
 

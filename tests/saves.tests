@@ -155,10 +155,19 @@ test "a planner from a plain record is refused anywhere if an option's responses
   is_from_old_save: Bool,
   reports: [(Dish, i8?); 4],
 ) {
-  planner = planner_after(is_from_old_save, reports, removes_soup: false)
-  path = ["planner", "options", if is_from_old_save { "soup" } else { "fish" }, "responses"]
-  damaged = without(json.encode(Canteen { planner }), path)
+  // Until it has had a response since the old save, the soup looks just like an old save's option.
+  planner = planner_after(is_from_old_save, reports + [(:soup, 5)], removes_soup: false)
+  damaged = without(json.encode(Canteen { planner }), ["planner", "options", "soup", "responses"])
   expect field_by_itself(damaged) fails json.Error { .. }
   expect json.decode<SavedCanteen>(damaged) fails json.Error { .. }
   expect json.decode<Canteen>(damaged) fails json.Error { .. }
+}
+
+// README.md gives this limit, and both ways round it.
+test "a planner that was saved by itself has to be read by itself or in a saved record" {
+  planner = fish_planner()
+  text = "\{\"planner\":{json.encode(planner)}}"
+  expect json.decode<Canteen>(text) fails json.Error { .. }
+  expect Canteen { planner: field_by_itself(text) }.planner == planner
+  expect json.decode<SavedCanteen>(text).planner == planner
 }
