@@ -144,9 +144,10 @@ If the response never comes, the option is held back for the 50 turns and may th
 ### Where it does poorly
 The plan is the best for the turns that it covers, which isn't always the best in the long run. Faint signals take a while: in simulations with clicks on about 1 turn in 20, it took thousands of turns to beat taking the options in order.
 
-Three things can leave it no better than taking the options in order, or worse:
+Four things can leave it no better than taking the options in order, or worse:
 - **A `full_rest` that's too short wears out the favorites.** Over 3,000 turns of 50 songs that need 30 turns to recover, a `full_rest` of 10 earned 4.8 a turn, where playing them in order earned 7.45, and the default earned 7.67.
 - **A recovery that takes about as long as the whole playlist is hard to plan for.** Over 3,000 turns, 50 songs that need 60 turns earned 9% less than they would in order. When they needed 100 turns, 100 songs earned 22% less, and 150 songs 8% less.
+- **A long playlist that recovers slowly can earn half of what it would in order.** Each song has to find out for itself that short rests are no good, and noisy ratings slow that down. 500 songs were worth 5 to 10 after a rest of 90 and nothing before it, and were rated with noise of up to ±2. Over 4,000 turns they earned 3.6 to 3.9 a turn in five runs, against 7.5 in order, and one run of 30,000 turns earned 6.1. **The cure is a minimum rest,** which rules the short rests out. With a `min_rest` of 90 for every song, they earned 9.0 to 9.1.
 - **One wild reward makes it explore everything.** It takes any reward in range at its word, so after 1,000,000 among ratings of 1 to 10, it chooses about evenly for thousands of turns. **The cure is to remove that option and add it again.** Every plan is then what it would be if that option's choices had had no responses, apart from the rule above for an old save. The other curves and everyone's rests are kept.
 
 A plan for 1,000 options took under 1 ms, or 10 ms with a lookahead of 8. For 100,000 options it took under 0.1 s, even with most of them resting. It takes longer as options get responses at more rests: with 101 each, the most that the default allows from the minimum rest on, those times were 4 ms, 16 ms and 1 s. A report took under 1 µs. Removing 40,000 options one by one took over 3 s.

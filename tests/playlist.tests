@@ -1,4 +1,5 @@
 // Follows the plans for playlists whose songs were added with no full rest.
+import random
 import rotation { Planner }
 
 // Song i's top reward is 5 + i / 10. A play earns a share of that, which grows evenly with its
@@ -39,6 +40,35 @@ test "a playlist with songs to spare earns more than it would in order" {
   (songs, recovery) = each((10, 5), (25, 12), (40, 20), (90, 45), (150, 60))
   expect mean_reward(songs, recovery, turns: 1500)
     > mean_reward_in_order(songs, recovery, turns: 1500)
+}
+
+// Song i of 500 is worth 5 + i / 100 after a rest of 90, and nothing before. Its ratings are noisy.
+fn mean_reward_of_slow_songs(min_rest: Size) -> F64 {
+  var planner = Planner(), rng = random.new(1), total = 0.0
+  for song in 0..500 { planner.add_option("{song}", min_rest) }
+  for _ in 0..4000 {
+    :use(name) = planner.plan("ann").next else panic("there are songs to spare")
+    song = name.to_int() else panic("songs are numbered")
+    reward = if (planner.rest("ann", name) else 90) >= 90 { 5.0 + F64(song) / 100.0 } else { 0.0 }
+    planner.record("ann", name, reward + 2.0 * (2.0 * rng.float() - 1.0))
+    total += reward
+  }
+
+  total / 4000.0
+}
+
+test "a long, slow playlist earns about half of the 7.5 that it would in order" {
+  set_time_limit(120s)
+
+  // README.md gives this figure.
+  expect mean_reward_of_slow_songs(min_rest: 0).to_fixed(1) == "3.9"
+}
+
+test "a minimum rest cures a long, slow playlist" {
+  set_time_limit(120s)
+  mean = mean_reward_of_slow_songs(min_rest: 90)
+  expect mean >= 8.5
+  expect mean.to_fixed(1) == "9.1"  // README.md gives this figure.
 }
 
 type ExtraRest = Int where 0 <= it <= 100
