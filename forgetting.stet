@@ -56,10 +56,7 @@ fn call_both(edit told: Planner, edit untold: Planner, option: Str, call: Call) 
       untold.set_min_rest(name, min_rest) catch _ {}
     }
     :remove_option(name) => remove_from_both(edit told, edit untold, option, name)
-    :record_choice(audience, name) => {
-      _ = told.record_choice(audience, name) catch _ {}
-      _ = untold.record_choice(audience, name) catch _ {}
-    }
+    :record_choice(audience, name) => choose(edit told, edit untold, option, audience, name)
     :record_response(receipt, reward) => respond(edit told, edit untold, option, receipt, reward)
     :skip_turn(audience) => {
       told.skip_turn(audience)
@@ -94,6 +91,22 @@ fn call_both(edit told: Planner, edit untold: Planner, option: Str, call: Call) 
       untold.cancel_booking(audience, turn)
     }
   }
+}
+
+fn choose(edit told: Planner, edit untold: Planner, option: Str, audience: Str, name: Str) {
+  proved require agree_apart_from(told, untold, option)
+
+  claim agree_apart_from(told, untold, option)
+
+  prove name == option or identical(told.options.get(name), untold.options.get(name))
+  _ = told.record_choice(audience, name) catch _ {}
+  _ = untold.record_choice(audience, name) catch _ {}
+  prove name == option or identical(told.options.get(name), untold.options.get(name))
+  prove identical(told.audiences, untold.audiences)
+  prove identical(told.calendars, untold.calendars)
+  prove identical(told, Planner { ..untold, options: told.options })
+  prove told.options.size == untold.options.size
+  prove told.options.keys() == untold.options.keys()
 }
 
 fn respond(edit told: Planner, edit untold: Planner, option: Str, receipt: Receipt, reward: F64) {

@@ -56,10 +56,8 @@ fn tell_both(
       guessed.add_option(name, other_min_rest, full_rest) catch _ {}
       known.add_option(name, other_min_rest, full_rest) catch _ {}
     }
-    :record_choice(audience, name) => {
-      _ = guessed.record_choice(audience, name) catch _ {}
-      _ = known.record_choice(audience, name) catch _ {}
-    }
+    :record_choice(audience, name) =>
+      choose_in_both(edit guessed, edit known, option, min_rest, audience, name)
     :record_response(receipt, reward) => {
       guessed.record_response(receipt, reward) catch _ {}
       known.record_response(receipt, reward) catch _ {}
@@ -67,6 +65,45 @@ fn tell_both(
     :skip_turn(audience) => {
       guessed.skip_turn(audience)
       known.skip_turn(audience)
+    }
+  }
+}
+
+fn choose_in_both(
+  edit guessed: Planner,
+  edit known: Planner,
+  option: Str,
+  min_rest: Size,
+  audience: Str,
+  name: Str,
+) {
+  proved require agree_but_for_guess(guessed, known, option, min_rest)
+
+  claim agree_but_for_guess(guessed, known, option, min_rest)
+  claim if (old guessed).is_unbooked(option) { guessed.is_unbooked(option) }
+
+  prove guessed.options.keys() == known.options.keys()
+  prove identical(
+    known.options.get(name),
+    guessed.options.get(name)
+      .map(own => if name == option { Option { ..own, min_rest } } else { own }),
+  )
+  _ = guessed.record_choice(audience, name) catch _ {}
+  _ = known.record_choice(audience, name) catch _ {}
+  prove identical(guessed.audiences, known.audiences)
+  prove identical(guessed.calendars, known.calendars)
+  prove identical(guessed, Planner { ..known, options: guessed.options })
+  prove guessed.options.keys() == known.options.keys()
+  prove identical(
+    known.options.get(name),
+    guessed.options.get(name)
+      .map(own => if name == option { Option { ..own, min_rest } } else { own }),
+  )
+  prove every who: Text {
+    every turn: Size {
+      guessed.booked(who, turn) is none
+        or guessed.booked(who, turn) == (old guessed).booked(who, turn)
+        or (turn < (1 << 56) and guessed.booked(who, turn) == (old guessed).booked(who, turn + 1))
     }
   }
 }

@@ -389,9 +389,9 @@ pub fn Planner.record_choice(edit self, audience: Str, option: Str) -> ignorable
 
   if not @options.has(option) { fail :unknown_option(option) }
   receipt = Receipt { option, rest: @rest(audience, option) }
-  @options[option].choose(receipt.rest)
   @audiences.get_or_insert(audience, Audience()).use(option)
-  @advance_calendar(audience)
+  advance_calendar(edit @calendars, audience)
+  @await_response(receipt)
   receipt
 }
 
@@ -421,7 +421,7 @@ pub fn Planner.skip_turn(edit self, audience: Str) {
   claim calendar_advanced(old self, self, audience)
 
   @audiences.get_or_insert(audience, Audience()).skip_turn()
-  @advance_calendar(audience)
+  advance_calendar(edit @calendars, audience)
 }
 
 // Returns how many of an audience's turns have passed since it had an option, or none if it never
@@ -462,22 +462,21 @@ fn drop_option(edit options: Map<Text, Option>, name: Str) {
   options.retain((other, _) => other != name)
 }
 
-fn Planner.advance_calendar(edit self, audience: Str) {
-  claim calendar_advanced(old self, self, audience)
-  claim identical(self, Planner { ..old self, calendars: @calendars })
+fn advance_calendar(edit calendars: Map<Text, Calendar>, audience: Str) {
+  claim every who, calendar in calendars {
+    (old calendars).get(who) is some(was)
+      and every turn, name in calendar.bookings { was.bookings.get(turn) == name }
+  }
 
-  edit calendar = @calendars.get(audience) else return
+  edit calendar = calendars.get(audience) else return
   calendar.pass_turn()
-  if calendar.is_empty() { @calendars.swap_remove(audience) }
+  if calendar.is_empty() { calendars.swap_remove(audience) }
 }
 
-fn Option.choose(edit self, rest: Size?) {
-  counted = curve.counted_rest(rest, @full_rest)
-  @unanswered += 1
-  @trial = @trial?.after(rest)
-  if @trial is none and @responses.longest_rest_up_to(counted) != counted {
-    @trial = Trial { rest: counted, turns_waited: 0 }
-  }
+fn Planner.await_response(edit self, receipt: Receipt) {
+  edit option = @options.get(receipt.option) else panic("it has just been chosen")
+  option.unanswered += 1
+  option.trial = trial.after_choice(option.trial, receipt.rest, option.responses, option.full_rest)
 }
 
 fn Option.learn(edit self, rest: Size?, reward: Reward) {

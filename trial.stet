@@ -1,6 +1,7 @@
 // Times the wait for a response, after an option is tried at a rest that has had none.
 
 import json { Json }
+import ./curve { Responses }
 
 // A response may never come, so the wait ends after this many turns.
 const patience = 50
@@ -16,4 +17,12 @@ pub Trial is Json
 pub fn Trial.after(self, rest: Size?) -> Trial? {
   turns_waited = @turns_waited + (rest else 0) + 1
   if turns_waited <= patience { Trial { ..self, turns_waited } } else { none }
+}
+
+// Returns an option's trial once it has been chosen after a rest. It only has one at a time.
+pub fn after_choice(trial: Trial?, rest: Size?, responses: Responses, full_rest: Size) -> Trial? {
+  if trial?.after(rest) is some(unfinished) { return unfinished }
+  counted = curve.counted_rest(rest, full_rest)
+  if responses.longest_rest_up_to(counted) == counted { return none }
+  Trial { rest: counted, turns_waited: 0 }
 }
