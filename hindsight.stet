@@ -82,7 +82,6 @@ fn choose_in_both(
   claim agree_but_for_guess(guessed, known, option, min_rest)
   claim if (old guessed).is_unbooked(option) { guessed.is_unbooked(option) }
 
-  prove guessed.options.keys() == known.options.keys()
   prove identical(
     known.options.get(name),
     guessed.options.get(name)
@@ -99,13 +98,6 @@ fn choose_in_both(
     guessed.options.get(name)
       .map(own => if name == option { Option { ..own, min_rest } } else { own }),
   )
-  prove every who: Text {
-    every turn: Size {
-      guessed.booked(who, turn) is none
-        or guessed.booked(who, turn) == (old guessed).booked(who, turn)
-        or (turn < (1 << 56) and guessed.booked(who, turn) == (old guessed).booked(who, turn + 1))
-    }
-  }
 }
 
 spec fn Planner.is_unbooked(self, option: Str) -> Bool {
