@@ -84,7 +84,7 @@ A longer minimum rest never spoils a booking that can be kept. `set_min_rest` is
 | `plan(audience)` | Returns `next`, and the `rotation` that it begins. Each is `:use(name)` or `:none_ready`. It changes nothing, so report what you do, and plan again each turn. |
 | `record(audience, option, reward)` | Reports a choice and its response. The reward can be in any unit, from -1e100 to 1e100. |
 | `record_choice(audience, option)` | Reports a choice now, and returns a receipt for its response. |
-| `record_response(receipt, reward)` | Reports that response later. Report each once, since a receipt that's reported twice counts twice. Report "no click" too, as 0. |
+| `record_response(receipt, reward)` | Reports that response later. Until it comes, plans may hold the option back, as below. Report each once, since a receipt that's reported twice counts twice. Report "no click" too, as 0. |
 | `skip_turn(audience)` | Lets a turn pass with nothing chosen. |
 | `bar(audience, option)`, `bar_for_everyone(option)` | Bar an option until you lift the bar. Everyone includes future audiences. Bars add up, and barring twice is no error. |
 | `bar_turns(audience, option, first, last)` | Bars it from a first turn to a last, both included. It fails with `:backward_turns` if the last is before the first. |
@@ -97,7 +97,7 @@ A longer minimum rest never spoils a booking that can be kept. `set_min_rest` is
 
 A report, an addition, a change of minimum rest, a removal, a bar, a lift, a booking or `curve` fails with a `Problem` for an unknown option, a duplicate one, a bad reward or a reason above, and then changes nothing. To keep a planner or a receipt between runs, use `json.encode(planner)` and `json.decode<Planner>(text)`. Decoding refuses an option whose responses are missing, a number that's out of range, responses beyond an option's full rest, counts that don't add up, and bookings that are too close together or of an unknown option. A save has no checksum, so other damage, such as a changed reward, goes unnoticed.
 
-Saves keep bars and bookings, and every earlier save opens with none. A planner that has none is saved just as before, so a save that has had them all cut out opens too. **Don't go back to the release before bars and bookings once you use them:** it opens such a save, and drops them without a word.
+Saves keep bars and bookings, and every earlier save opens with none. A save leaves them out when there are none, so one that has had them all cut out opens too. The same goes for what an option is waiting to hear, which earlier releases drop. **Don't go back to the release before bars and bookings once you use them:** it opens such a save, and drops them without a word.
 
 A planner can be saved inside a record of your own. However it was saved, it opens by itself, and inside a record that says `is_saved = true`. **One that was saved by itself, or in such a record, doesn't open inside a plain record,** since Stet refuses its options' `stet_version` there. Mark your record as saved, or read that field by itself:
 
@@ -123,7 +123,10 @@ Each curve is the closest fit to the responses that never falls (isotonic regres
 3. Starting with a retry, as below.
 4. The highest total, counting each turn as 0.9 of the one before. A booked turn counts too, at the rest that its option would have. This also decides which of several newcomers or retries goes first.
 
-It uses no clock and no randomness. A tie goes to the option that scores more now, then the one that has rested longest, and then the one that was added first.
+It uses no clock and no randomness.
+
+### Ties
+A tie goes to the option that scores more now, then the one that has rested longest, and then the one that was added first.
 
 The same ratings at the same rests tie in any order if they're clicks, or whole or half numbers, and their sizes add up to no more than 10^14 for an option. Other fractions, such as 0.1, are rounded as they're added, so their order can change a mean's last digits and settle a tie. Report those in a smaller unit, as whole numbers. A mean that an earlier release saved keeps the rounding that it has.
 
@@ -161,8 +164,8 @@ These hold for every call that doesn't panic, on a new planner or one that was r
 - The three rules marked † are proved for reports made by `record_choice` and `record_response`. With `record`, which calls those two, they're only tested.
 
 **Plans**
-- No option is planned in a turn in which it's barred, or before its minimum rest has passed, even if it's booked. Both the reported choices and the rotation's own earlier turns count as uses.
-- A turn is `:none_ready` exactly when no option is ready.
+- No option is planned in a turn in which it's barred, or before its minimum rest has passed, even if it's booked or overdue for a retry. Both the reported choices and the rotation's own earlier turns count as uses.
+- A turn is `:none_ready` exactly when no option is ready, even while options are waiting for responses.
 - Planning ends, with a choice for each turn of the lookahead. No index or number in the search goes out of range, but that isn't proved of the fitting and scoring before it.
 - However many options there are, each step of the search picks from at most 36. How long that takes is only tested.
 
@@ -198,7 +201,11 @@ These hold for every call that doesn't panic, on a new planner or one that was r
 ## What's only tested
 - That a curve is the closest fit, against the textbook formula, and that each step is the mean of its responses.
 - That no rotation beats the plan, by the order above. A model keeps every report, works out the scores from the fitted curves, and lists every rotation, from 6 options over 3 turns to 2 options over 8, with and without bars and bookings. The order of ties is tested against a full search on made-up scores.
-- That it learns: it rests a favorite, copes with noise, and tries new and unlucky options. With the default settings, it beats playing in order on six playlists that have songs to spare.
+- That it learns: it rests a favorite, copes with noise, and tries new options. With the default settings, it beats playing in order on six playlists that have songs to spare.
+- That an unlucky option is retried and a poor one rarely, for one audience or many, with steady ratings and with responses that are late or never come. The model above has the rules for retries and waits too.
+- That a rest of 0 or 1 isn't tried again before a response has shown how it goes, with three options or more and responses up to 29 turns late.
+- That the same whole or half ratings tie in any order.
+- That a planner opens by itself or in a record that's marked as saved, however it was written, and that saving after every turn changes no choice.
 - That a removal forgets rewards when reports are made by `record`, which calls `record_choice` and `record_response`, or a new save comes in between, and that the later plans are then the same.
 - That plans after a change of minimum rest are those of a planner that always had it, when reports are made by `record` or several options are changed. The model above has such changes among its bars, bookings and saves too.
 - That one audience's bars and bookings change no other audience's plans, and that followed plans serve each booking when reports are made by `record`.

@@ -1,4 +1,5 @@
 # Reviews
+Each review says what was so at its commit. Since then, the three bugs below and the late responses have been fixed, apart from one way of reading a save that README.md describes. README.md now warns of the long playlist, and the owner has settled that a booking can stop a longer minimum rest.
 
 ## 2027-01-09, of be01607
 The code is the same as in the review below, whose two bugs are still open. This one looked where that didn't, and found one more, in the learning. No plan broke a minimum rest, a bar or a booking, and nothing panicked.

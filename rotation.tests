@@ -447,6 +447,20 @@ test "any planner that a save can hold has a plan" (planner: Planner) {
   }
 }
 
+// The test above is seldom given an option that has responses.
+test "an option with responses has a plan, whatever a save says it's waiting for" (
+  reports: List<(Diner, Dish, Reward)>,
+  unanswered: Size,
+  waiting_for: Trial?,
+) {
+  var planner = planner_with(Dish.all.map(dish => (dish.name, 0)))
+  for (diner, dish, reward) in reports { planner.record(diner.name, dish.name, reward) }
+  planner.options["soup"].unanswered = unanswered
+  planner.options["soup"].trial = waiting_for
+  restored = json.decode<Planner>(json.encode(planner))
+  for diner in Diner.all { expect restored.plan(diner.name) == planner.plan(diner.name) }
+}
+
 test "a long playlist is planned at the longest lookahead" {
   var planner = Planner(lookahead: 8)
   for song in 0..2000 {
