@@ -114,6 +114,8 @@ fn open_canteen(text: Str) -> Canteen { json.decode<Canteen>(text) }
 fn open_planner(text: Str) -> Planner { json.parse(text).at("planner").decode<Planner>() }
 ```
 
+If your program has run `stet accept` on a record that holds a planner, it may ask you to vouch for `Planner:same` after an update. Every earlier save still opens.
+
 An old save, whose options have no `spread`, still opens. If it has no `stet_version` either, and lacks an option's responses, that option has no curve. A plain record's options have no version, so when it's read in another way, the same goes for one whose only responses came in an old save. Its rewards count toward exploration as one lot, until any option that had some of them is removed, whether before the save or after. Then none of them counts toward exploration, though they stay in the other options' curves. So the cure for a wild reward, below, works on an old save too. Releases that wrote old saves can't read new ones.
 
 ## How it decides
@@ -153,7 +155,7 @@ Four things can leave it no better than taking the options in order, or worse:
 - **A long playlist that recovers slowly can earn half of what it would in order.** Each song has to find out for itself that short rests are no good, and noisy ratings slow that down. 500 songs were worth 5 to 10 after a rest of 90 and nothing before it, and were rated with noise of up to ±2. Over 4,000 turns they earned 3.6 to 3.9 a turn in five runs, against 7.5 in order, and one run of 30,000 turns earned 6.1. **The cure is a minimum rest,** which rules the short rests out. With a `min_rest` of 90 for every song, they earned 9.0 to 9.1.
 - **One wild reward makes it explore everything.** It takes any reward in range at its word, so after 1,000,000 among ratings of 1 to 10, it chooses about evenly for thousands of turns. **The cure is to remove that option and add it again.** Every plan is then what it would be if that option's choices had had no responses, apart from the rule above for an old save. The other curves and everyone's rests are kept.
 
-A plan for 1,000 options took under 1 ms, or 10 ms with a lookahead of 8. For 100,000 options it took under 0.1 s, even with most of them resting. It takes longer as options get responses at more rests: with 101 each, the most that the default allows from the minimum rest on, those times were 4 ms, 16 ms and 1 s. A report took under 1 µs. Removing 40,000 options one by one took over 3 s.
+A plan for 1,000 options took under 1 ms, or 10 ms with a lookahead of 8. For 100,000 options it took under 0.1 s, even with most of them resting. It takes longer as options get responses at more rests: with 101 each, the most that the default allows from the minimum rest on, those times were 4 ms, 16 ms and 1 s. A report took under 1 µs. Removing 40,000 options one by one took about 4.5 s.
 
 With 100,000 options, each booked and barred for some turns, a plan took under 0.1 s, and each of that audience's reports about 1 ms. Bars that leave only a few options for the last turns make the search try more, since a poor choice can then be the best, and the worst that was found took 70 ms with a lookahead of 8. Making or reading back a booking takes longer as its minimum rest and the audience's bookings both grow: 100,000 with a minimum rest of 1,000 took 1 s in all. Listing 100,000 bookings of one option that also had 100,000 separate bars took 3 s. Raising a minimum rest took under 1 ms with 100,000 bookings of other options, and 10 ms with 200,000 of its own.
 
