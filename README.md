@@ -116,7 +116,9 @@ fn open_planner(text: Str) -> Planner { json.parse(text).at("planner").decode<Pl
 
 If your program has run `stet accept` on a record that holds a planner, it may ask you to vouch for `Planner:same` after an update. Every earlier save still opens.
 
-An old save, whose options have no `spread`, still opens. If it has no `stet_version` either, and lacks an option's responses, that option has no curve. A plain record's options have no version, so when it's read in another way, the same goes for one whose only responses came in an old save. Its rewards count toward exploration as one lot, until any option that had some of them is removed, whether before the save or after. Then none of them counts toward exploration, though they stay in the other options' curves. So the cure for a wild reward, below, works on an old save too. Releases that wrote old saves can't read new ones.
+An old save, whose options have no `spread`, still opens. If it has no `stet_version` either, and lacks an option's responses, that option has no curve. Its rewards count toward exploration as one lot, until any option that had some of them is removed, whether before the save or after. Then none of them counts toward exploration, though they stay in the other options' curves. So the cure for a wild reward, below, works on an old save too. Releases that wrote old saves can't read new ones.
+
+A plain record's options have no version either. So when one is read in another way, cutting out an option's responses goes unnoticed if they all came in an old save.
 
 ## How it decides
 Each curve is the closest fit to the responses that never falls (isotonic regression). For planning, a rest with few responses gets a bonus, which shrinks as more come in. An option with no responses is assumed to recover from the worst of the others' scores to the best. Of the rotations that keep the minimum rests, the bars and the bookings, the planner picks by these, in order:
@@ -205,7 +207,7 @@ These hold for every call that doesn't panic, on a new planner or one that was r
 - That no rotation beats the plan, by the order above. A model keeps every report, works out the scores from the fitted curves, and lists every rotation, from 6 options over 3 turns to 2 options over 8, with and without bars and bookings. The order of ties is tested against a full search on made-up scores.
 - That it learns: it rests a favorite, copes with noise, and tries new options. With the default settings, it beats playing in order on six playlists that have songs to spare.
 - That an unlucky option is retried and a poor one rarely, for one audience or many, with steady ratings and with responses that are late or never come. The model above has the rules for retries and waits too.
-- That a rest of 0 or 1 isn't tried again before a response has shown how it goes, with three options or more and responses up to 29 turns late.
+- That a rest of 0 or 1 isn't tried again before a response has shown how it goes, with three to eight options, one or two audiences and responses up to 29 turns late.
 - That the same whole or half ratings tie in any order.
 - That a planner opens by itself or in a record that's marked as saved, however it was written, and that saving after every turn changes no choice.
 - That a removal forgets rewards when reports are made by `record`, which calls `record_choice` and `record_response`, or a new save comes in between, and that the later plans are then the same.
