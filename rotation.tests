@@ -106,6 +106,17 @@ test "a refused call changes nothing" {
   expect planner == before
 }
 
+test "a report with both a bad reward and an unknown option is refused for the reward" {
+  var planner = planner_with([("pie", 0)])
+  receipt = planner.record_choice("ann", "pie")
+  planner.remove_option("pie")
+  save = json.encode(planner)
+
+  expect planner.record("ann", "pie", 1e101) fails :bad_reward(_)
+  expect planner.record_response(receipt, 1e101) fails :bad_reward(_)
+  expect json.encode(planner) == save
+}
+
 expect "{Problem.unknown_option("pie")}" == `there's no option named "pie"`
 expect "{Problem.duplicate_option("pie")}" == `there's already an option named "pie"`
 
@@ -145,6 +156,24 @@ test "a late response counts for the rest that its choice had, and takes no turn
   planner.record_response(first, 7.0)
   expect planner.first_rewards("soup", 2) == [2.0, 7.0]
   expect planner.rest("ann", "soup") == 1
+}
+
+test "a receipt that's reported twice counts twice" {
+  var planner = planner_with([("soup", 0)])
+  receipt = planner.record_choice("ann", "soup")
+  for reward in [4.0, 8.0] { planner.record_response(receipt, reward) }
+  expect planner.curve("soup")?.steps == [Step { rest: 100, reward: 6.0, responses: 2 }]
+  expect planner.rest("ann", "soup") == 0
+}
+
+test "names are compared exactly, even after a save" {
+  var planner = planner_with([("soup", 1), ("Soup", 1)])
+  planner.record("ann", "soup", 5.0)
+  planner = json.decode<Planner>(json.encode(planner))
+  expect planner.rest("ann", "soup") == 0 and planner.rest("ann", "Soup") is none
+  expect planner.plan("ann").next == :use("Soup")
+  expect planner.rest("Ann", "soup") is none
+  expect planner.record("ann", "SOUP", 5.0) fails :unknown_option("SOUP")
 }
 
 fn Plan.names(self) -> Text {

@@ -2,7 +2,7 @@
 import json
 import random
 import rotation { Planner, Receipt }
-import ./canteen { reopened }
+import ./canteen { menu, reopened }
 import ./crowd { Crowd }
 
 fn three_reminders(delay: Size, exploration: F64 = 0.5) -> Crowd {
@@ -58,6 +58,23 @@ test "a try whose response never comes is made again after 50 turns" {
 
   expect tries.size == 4
   for at in 1..tries.size { expect 50 < tries[at] - tries[at - 1] <= 55 }
+}
+
+test "a wait is shared by all audiences, and anyone's response at that rest ends it" {
+  var planner = Planner()
+  for option in ["a", "b", "c"] { planner.add_option(option) }
+  for (option, reward) in [("a", 9.0), ("b", 5.0), ("c", 1.0)] {
+    planner.record("tom", option, reward)
+  }
+
+  expect menu(planner, "ann") == "a a a a a"
+
+  planner.record("bob", "a", 9.0)
+  planner.record_choice("bob", "a")
+  expect menu(planner, "ann") == "a b b b b"
+
+  for _ in 0..2 { planner.record("cy", "a", 9.0) }
+  expect menu(planner, "ann") == "a a a a a"
 }
 
 test "nothing waits for a response at an exploration of 0" {

@@ -1,6 +1,7 @@
 // Removes an option whose rewards were wrong, and carries on.
 import json
-import rotation { Plan, Planner, Problem, Reward }
+import rotation { Plan, Planner, Problem, Reward, Step }
+import ./canteen { menu, reopened }
 
 // Bob has cake, which is then removed. His response may never come.
 fn planner_after_cake(response: F64?, is_saved_first: Bool = false) -> Planner {
@@ -72,6 +73,26 @@ test "a dish that's removed and added again has no curve, but still has to rest"
   expect planner.curve("cake") is none and planner.rest("bob", "cake") == 1
   expect planner.curve("pizza")?.steps.map(step => step.reward) == [9.0]
   expect planner.plan("bob").rotation[..2].all(choice => choice == :use("pizza"))
+}
+
+test "the cure for a wild reward cancels bookings, and keeps rests, bars and receipts" {
+  var planner = Planner()
+  planner.add_option("fish", min_rest: 2)
+  planner.record("tom", "fish", 1e6)
+  receipt = planner.record_choice("ann", "fish")
+  planner.book("bob", "fish", 3)
+  planner.bar("cy", "fish")
+  planner.remove_option("fish")
+  planner.skip_turn("ann")
+  planner = reopened(planner)
+  expect planner.rest("ann", "fish") == 1
+
+  planner.add_option("fish", min_rest: 2)
+  expect planner.curve("fish") is none and planner.bookings("bob") == []
+  expect menu(planner, "cy") == "- - - - -" and menu(planner, "ann") == "- fish - - fish"
+
+  planner.record_response(receipt, 7.0)
+  expect planner.curve("fish")?.steps == [Step { rest: 102, reward: 7.0, responses: 1 }]
 }
 
 type Dish = cake | pizza | salad

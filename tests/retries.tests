@@ -59,6 +59,31 @@ test "a barred curry isn't retried" {
   expect curries(dislikes_curry.dinners(planner)) == 0
 }
 
+test "a retry gives way to a booking, and comes in the turn after" {
+  var planner = three_dishes()
+  for turn in 0..123 {
+    expect (dislikes_curry.serve_next(edit planner) == "curry") == (turn == 2)
+  }
+
+  expect planner.rest("ann", "curry") == 120 and planner.plan("ann").next == :use("curry")
+
+  planner.book("ann", "pizza", 0)
+  expect planner.plan("ann").next == :use("pizza")
+  planner.record("ann", "pizza", 4.0)
+  expect planner.plan("ann").next == :use("curry")
+}
+
+test "a stream of new audiences retries the curry by the mean gap between its tries" {
+  var planner = three_dishes(), had_curry = List<Int>()
+  for guest in 1..=1100 {
+    :use(dish) = planner.plan("{guest}").next else panic("a dish is always ready")
+    planner.record("{guest}", dish, if dish == "curry" { 1.0 } else { 4.0 })
+    if dish == "curry" { had_curry.push(guest) }
+  }
+
+  expect had_curry == [3, 121, 481, 1081]
+}
+
 test "saving after every turn changes no retry" {
   taste = Taste { first: each(3.0, 1.0), later: 5.0 }
   var planner = three_dishes()
