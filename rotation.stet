@@ -6,7 +6,7 @@
 
 pub module
 
-part bars, bookings, following, forgetting, hindsight
+part option, bars, bookings, following, forgetting, hindsight
 
 import json { Json }
 import ./audience { Audience, is_one_turn_later }
@@ -68,53 +68,6 @@ const default_recovery = 100
 // How many turns a retry waits, for each option that there is and each try that this one has had.
 // Counting the options keeps retries to 1 turn in this many, however long the playlist.
 const retry_wait = 40.0
-
-// `responses` has no default, since a save that lacked them would then lose a curve without a word.
-type Option {
-  min_rest: Size,
-  full_rest: Size,
-  responses: Responses,
-  // Each option has its own, because a removed one's rewards couldn't be taken out of a total
-  // exactly. It leaves out those that came in an old save. The default lets an old planner be read
-  // inside a caller's own record, where `upgrade` doesn't run unless that record says `is_saved`.
-  spread: Spread = Spread(),
-  // How often it has been chosen since its latest response.
-  unanswered: Size = 0,
-  trial: Trial? = none,
-}
-  claim every step in @responses.by_rest { step.rest <= @full_rest }
-  claim @spread.count <= @responses.count
-
-pub Option is Json {
-  version = 2
-  omits_defaults = true
-
-  fn upgrade(take old: OptionV1) -> Option {
-    Option {
-      min_rest: old.min_rest,
-      full_rest: old.full_rest,
-      responses: old.responses,
-      spread: old.spread,
-      unanswered: old.unanswered,
-      trial: old.trial,
-    }
-  }
-}
-
-// An option that was saved with no version. It's from an old save, or from inside a caller's record
-// that doesn't say `is_saved`, so this needs every field that Option has.
-type OptionV1 {
-  min_rest: Size,
-  full_rest: Size,
-  responses: Responses = Responses(),
-  spread: Spread = Spread(),
-  unanswered: Size = 0,
-  trial: Trial? = none,
-}
-  claim every step in @responses.by_rest { step.rest <= @full_rest }
-  claim @spread.count <= @responses.count
-
-pub OptionV1 is Json
 
 pub type Planner {
   options: Map<Text, Option>,
@@ -391,7 +344,7 @@ pub fn Planner.record_choice(edit self, audience: Str, option: Str) -> ignorable
   receipt = Receipt { option, rest: @rest(audience, option) }
   @audiences.get_or_insert(audience, Audience()).use(option)
   advance_calendar(edit @calendars, audience)
-  @await_response(receipt)
+  @options[option].note_choice(receipt.rest)
   receipt
 }
 
@@ -471,20 +424,6 @@ fn advance_calendar(edit calendars: Map<Text, Calendar>, audience: Str) {
   edit calendar = calendars.get(audience) else return
   calendar.pass_turn()
   if calendar.is_empty() { calendars.swap_remove(audience) }
-}
-
-fn Planner.await_response(edit self, receipt: Receipt) {
-  edit option = @options.get(receipt.option) else panic("it has just been chosen")
-  option.unanswered += 1
-  option.trial = trial.after_choice(option.trial, receipt.rest, option.responses, option.full_rest)
-}
-
-fn Option.learn(edit self, rest: Size?, reward: Reward) {
-  counted = curve.counted_rest(rest, @full_rest)
-  @responses.add(counted, reward)
-  @spread.add(reward)
-  @unanswered = 0
-  if @trial?.rest == counted { @trial = none }
 }
 
 // A choice counts before its response comes, so that a retry isn't made again in the meantime.
