@@ -11,7 +11,7 @@ type Option {
   // exactly. It leaves out those that came in an old save. The default lets an old planner be read
   // inside a caller's own record, where `upgrade` doesn't run unless that record says `is_saved`.
   spread: Spread = Spread(),
-  // How often it has been chosen since its latest response.
+  // How often it has been chosen since its latest response. Each counts as a try (retry.stet).
   unanswered: Size = 0,
   trial: Trial? = none,
 }

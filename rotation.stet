@@ -6,7 +6,7 @@
 
 pub module
 
-part option, bars, bookings, following, forgetting, hindsight
+part option, retry, bars, bookings, following, forgetting, hindsight
 
 import json { Json }
 import ./audience { Audience, is_one_turn_later }
@@ -64,10 +64,6 @@ Problem is Shown {
 
 // How many turns past its minimum rest an option keeps recovering, unless the caller says.
 const default_recovery = 100
-
-// How many turns a retry waits, for each option that there is and each try that this one has had.
-// Counting the options keeps retries to 1 turn in this many, however long the playlist.
-const retry_wait = 40.0
 
 pub type Planner {
   options: Map<Text, Option>,
@@ -426,17 +422,6 @@ fn advance_calendar(edit calendars: Map<Text, Calendar>, audience: Str) {
   if calendar.is_empty() { calendars.swap_remove(audience) }
 }
 
-// A choice counts before its response comes, so that a retry isn't made again in the meantime.
-fn Option.tries(self) -> F64 { F64(@responses.count + @unanswered) }
-
-// Whether an audience is due to retry an option, whatever its score. An audience that has never had
-// it goes by the mean gap between its tries, or a stream of new audiences would never retry it.
-fn Option.is_overdue(self, rest: Size?, options: Size, all_tries: F64) -> Bool {
-  tries = max(@tries(), 1.0)
-  waited = if rest is some(turns) { F64(turns) } else { all_tries / tries }
-  waited >= retry_wait * F64(options) * tries
-}
-
 fn Planner.outlook(self, audience: Str, index: Size, doubt: Doubt) -> Outlook {
   option = @options.value_at(index)
   is_waiting =
@@ -455,12 +440,6 @@ fn Planner.spreads(self) -> List<Spread> {
 
   if old_rewards_kept == @old_spread.count { spreads.push(@old_spread) }
   spreads
-}
-
-fn Planner.all_tries(self) -> F64 {
-  var tries = 0.0
-  for _, option in @options { tries += option.tries() }
-  tries
 }
 
 // Describes each option to the search, as it stands for one audience.
@@ -490,8 +469,7 @@ fn Planner.candidates(self, audience: Str) -> List<Candidate> {
       rest,
       closed_turns: @closed_turns(audience, @options.key_at(index), due, due_turns),
       is_newcomer: rest is none and not outlooks[index].has_responses(),
-      is_overdue: @exploration > 0.0
-        and @options.value_at(index).is_overdue(rest, @options.size, all_tries),
+      needs_retry: @needs_retry(@options.value_at(index), rest, all_tries),
       first_scores: List.filled_by(
         @lookahead,
         turn => outlooks[index].first_score(rest, turn, range),

@@ -18,8 +18,8 @@ pub data Candidate {
   // A newcomer goes first, whatever its score. Otherwise every plan could put it off by one more
   // turn.
   is_newcomer: Bool,
-  // So does one that's overdue for a retry, unless a newcomer does.
-  is_overdue: Bool,
+  // So does one that needs a retry, unless a newcomer does.
+  needs_retry: Bool,
   // What its first use in the rotation is worth, by turn.
   first_scores: List<F64>,
   // What a further use is worth, by the rest since the one before.
@@ -90,7 +90,7 @@ fn Candidate.allows(self, move: Move, turn: Size) -> Bool {
 }
 
 fn Candidate.opening(self) -> Opening {
-  if @is_newcomer { :debut } else if @is_overdue { :retry } else { :ordinary }
+  if @is_newcomer { :debut } else if @needs_retry { :retry } else { :ordinary }
 }
 
 // Returns the move that uses a candidate for the first time in the rotation.

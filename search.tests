@@ -6,7 +6,7 @@ data Sample {
   rest: Size? = none,
   closed_turns: List<Size> = [],
   is_newcomer: Bool = false,
-  is_overdue: Bool = false,
+  needs_retry: Bool = false,
   scores: List<F64>,
 }
 
@@ -18,7 +18,7 @@ fn best_of(samples: [Sample], lookahead: Lookahead) -> List<Pick> {
     rest: sample.rest,
     closed_turns: sample.closed_turns,
     is_newcomer: sample.is_newcomer,
-    is_overdue: sample.is_overdue,
+    needs_retry: sample.needs_retry,
     first_scores: List.filled_by(
       lookahead,
       turn => sample.score(sample.rest.map(rest => rest + turn)),
@@ -66,7 +66,7 @@ test "a newcomer goes first, however many others score more" {
 }
 
 test "a retry goes before any score, and after a newcomer" {
-  samples = List.filled(3, Sample { scores: [5.0] }) + [Sample { is_overdue: true, scores: [2.0] }]
+  samples = List.filled(3, Sample { scores: [5.0] }) + [Sample { needs_retry: true, scores: [2.0] }]
   expect best_of(samples, 2) == [some(3), some(0)]
   expect best_of(samples + [Sample { is_newcomer: true, scores: [1.0] }], 2) == [some(4), some(0)]
 }

@@ -160,7 +160,7 @@ fn Model.may_use(self, audience: Str, option: Option, history: [Text]) -> Bool {
 
 fn Option.tries(self) -> Int { @responses.size + @choices_since_response }
 
-fn Model.is_overdue(self, option: Option, history: [Text]) -> Bool {
+fn Model.needs_retry(self, option: Option, history: [Text]) -> Bool {
   tries = max(option.tries(), 1)
   waited = option.rest(history) else (@options.sum(other => other.tries()) / tries)
   @exploration > 0.0 and waited >= 40 * @options.size * tries
@@ -192,7 +192,7 @@ fn Model.rotations(
     firsts.push(Rotation {
       names: [option.name],
       starts_with_newcomer: is_newcomer,
-      starts_with_retry: not is_newcomer and @is_overdue(option, history),
+      starts_with_retry: not is_newcomer and @needs_retry(option, history),
       total: scores[index][option.counted_rest(history)],
     })
   }
@@ -414,7 +414,7 @@ test "with bars and bookings, no rotation beats the plan, and the lists agree" (
   }
 }
 
-test "when options are overdue for a retry, no rotation beats the plan" (seed: u32) {
+test "when options need a retry, no rotation beats the plan" (seed: u32) {
   var rng = random.new(seed)
   (lookahead, options) = [(1, 4), (2, 4), (3, 3), (5, 2)][rng.below(4)]
   var model = Model { lookahead, exploration: [0.0, 0.5, 3.0][rng.below(3)] }
