@@ -13,7 +13,9 @@ type Option {
   spread: Spread = Spread(),
   // How often it has been chosen since its latest response. Each counts as a try (retry.stet).
   unanswered: Size = 0,
-  trial: Trial? = none,
+  // Its wait for a response (waiting.stet), under the name that saves use. Renaming a saved field,
+  // even with `as`, stops a caller's build until they vouch for `Planner:same`.
+  trial: Wait? = none,
 }
   claim every step in @responses.by_rest { step.rest <= @full_rest }
   claim @spread.count <= @responses.count
@@ -42,7 +44,7 @@ type UnversionedOption {
   responses: Responses = Responses(),
   spread: Spread = Spread(),
   unanswered: Size = 0,
-  trial: Trial? = none,
+  trial: Wait? = none,
 }
   claim every step in @responses.by_rest { step.rest <= @full_rest }
   claim @spread.count <= @responses.count
@@ -51,7 +53,7 @@ pub UnversionedOption is Json
 
 fn Option.note_choice(edit self, rest: Size?) {
   @unanswered += 1
-  @trial = trial.after_choice(@trial, rest, @responses, @full_rest)
+  @trial = waiting.after_choice(@trial, rest, @responses, @full_rest)
 }
 
 fn Option.learn(edit self, rest: Size?, reward: Reward) {
@@ -59,5 +61,5 @@ fn Option.learn(edit self, rest: Size?, reward: Reward) {
   @responses.add(counted, reward)
   @spread.add(reward)
   @unanswered = 0
-  if @trial?.rest == counted { @trial = none }
+  @trial = waiting.after_response(@trial, counted)
 }

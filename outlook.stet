@@ -8,9 +8,9 @@ pub data Range { worst: F64, best: F64 }
 
 // What it costs to repeat an option at once while it's waiting, in ranges of the scores. That's
 // more than a whole rotation of the longest lookahead could gain by it.
-const impatience = 8.0
+const waiting_repeat_cost = 8.0
 
-// An option `is_waiting` while the response to a try of a new rest is on its way.
+// An option `is_waiting` while the first response at some rest is on its way (waiting.stet).
 pub type Outlook {
   responses: read Responses,
   curve: curve.Curve?,
@@ -37,10 +37,10 @@ pub fn range_of(outlooks: [Outlook]) -> Range {
 
 pub fn Outlook.has_responses(self) -> Bool { @curve is not none }
 
-// Returns what it's worth to wait some turns and then use an option, given its rest now.
-pub fn Outlook.first_score(self, rest: Size?, wait: Size, others: Range) -> F64 {
-  // Waiting past the full rest adds nothing, and might not fit in a Size.
-  @score(rest.map(now => min(now + wait, @full_rest)), others)
+// Returns what it's worth to use an option in a turn of the rotation, given its rest now.
+pub fn Outlook.first_score(self, rest: Size?, turn: Size, others: Range) -> F64 {
+  // Resting past the full rest adds nothing, and might not fit in a Size.
+  @score(rest.map(now => min(now + turn, @full_rest)), others)
 }
 
 // Returns what a use is worth after a rest, which is none for a first use. More rest never scores
@@ -60,7 +60,7 @@ fn Outlook.waiting_score(self, rest: Size, others: Range) -> F64 {
   }
 
   if rest == @full_rest { return others.best }
-  cost = impatience * (others.best - others.worst) / F64(1 + rest).powi(2)
+  cost = waiting_repeat_cost * (others.best - others.worst) / F64(1 + rest).powi(2)
   @assumed_score(rest, others) - cost
 }
 

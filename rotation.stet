@@ -15,7 +15,7 @@ import ./curve { Responses }
 import ./outlook { Outlook }
 import ./search { Candidate }
 import ./spread { Doubt, Spread }
-import ./trial { Trial }
+import ./waiting { Wait }
 
 pub type Reward = curve.Reward
 
@@ -424,8 +424,8 @@ fn advance_calendar(edit calendars: Map<Text, Calendar>, audience: Str) {
 
 fn Planner.outlook(self, audience: Str, index: Size, doubt: Doubt) -> Outlook {
   option = @options.value_at(index)
-  is_waiting =
-    @exploration > 0.0 and option.trial?.after(@rest(audience, @options.key_at(index))) is not none
+  rest = @rest(audience, @options.key_at(index))
+  is_waiting = waiting.is_waiting(option.trial, rest, @exploration)
   Outlook(option.responses, option.full_rest, doubt, is_waiting)
 }
 

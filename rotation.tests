@@ -480,7 +480,7 @@ test "any planner that a save can hold has a plan" (planner: Planner) {
 test "an option with responses has a plan, whatever a save says it's waiting for" (
   reports: List<(Diner, Dish, Reward)>,
   unanswered: Size,
-  waiting_for: Trial?,
+  waiting_for: Wait?,
 ) {
   var planner = planner_with(Dish.all.map(dish => (dish.name, 0)))
   for (diner, dish, reward) in reports { planner.record(diner.name, dish.name, reward) }
