@@ -6,7 +6,8 @@
 
 pub module
 
-part option, retry, bars, bookings, following, forgetting, hindsight
+part option, planning, retry, bars, bookings, restrictions
+part following, forgetting, hindsight
 
 import json { Json }
 import ./audience { Audience, is_one_turn_later }
@@ -242,59 +243,6 @@ pub fn Planner.remove_option(edit self, name: Str) fails Problem {
   drop_option(edit @options, name)
 }
 
-// Returns an audience's next choice and the rotation that it begins. Planning changes nothing, so
-// report what you then do with `record` or `skip_turn`, and plan again for the turn after.
-pub fn Planner.plan(self, audience: Str) -> Plan {
-  claim terminates
-  claim result.rotation.size == @lookahead and result.next == result.rotation[0]
-  claim every turn, choice in result.rotation {
-    match choice {
-      :use(option) => @is_ready(audience, option, result.rotation, turn)
-      :none_ready => every option: Text { not @is_ready(audience, option, result.rotation, turn) }
-    }
-  }
-
-  claim every turn, choice in result.rotation {
-    every option: Text {
-      if @is_due(audience, option, turn) { choice == :use(option) }
-    }
-  }
-
-  candidates = @candidates(audience)
-  picks = search.best_rotation(candidates, @lookahead)
-  rotation = picks.map(pick => if pick is some(index) {
-    Choice.use(@options.key_at(index))
-  } else {
-    Choice.none_ready
-  })
-
-  prove every turn in 0..@lookahead {
-    every index in 0..@options.size {
-      search.is_ready(candidates, picks, turn, index)
-        == (@is_rested(audience, @options.key_at(index), rotation, turn)
-          and not @is_closed(audience, @options.key_at(index), turn))
-    }
-  }
-
-  prove every turn in 0..@lookahead {
-    if picks[turn] is some(index) { not @is_closed(audience, @options.key_at(index), turn) }
-  }
-
-  prove every turn in 0..@lookahead {
-    every option: Text {
-      if @is_due(audience, option, turn) {
-        @is_rested(audience, option, rotation, turn)
-          and not @is_closed(audience, option, turn)
-          and rotation[turn] == :use(option)
-      }
-    }
-  } by {
-    due_is_open(self, audience, turn)
-  }
-
-  Plan { next: rotation[0], rotation }
-}
-
 // Reports that an audience was given an option, which takes one of its turns, and how well that
 // went. A higher reward is better. The option needn't be the planned one, or even be ready.
 pub fn Planner.record(edit self, audience: Str, option: Str, reward: F64) fails Problem {
@@ -400,6 +348,8 @@ pub proof fn saves_read_back(planner: Planner, receipt: Receipt) {
   claim json.try_decode<Receipt>(json.encode(receipt)) == receipt
 }
 
+// This is apart from `remove_option` for the sake of its claims. They're easy to prove of the
+// options alone, and give that method what it needs to show that the planner's own still hold.
 fn drop_option(edit options: Map<Text, Option>, name: Str) {
   claim every other: Text {
     other == name or identical(options.get(other), (old options).get(other))
@@ -409,132 +359,6 @@ fn drop_option(edit options: Map<Text, Option>, name: Str) {
     <= (old options).values().sum(option => option.responses.count - option.spread.count)
 
   options.retain((other, _) => other != name)
-}
-
-fn advance_calendar(edit calendars: Map<Text, Calendar>, audience: Str) {
-  claim every who, calendar in calendars {
-    (old calendars).get(who) is some(was)
-      and every turn, name in calendar.bookings { was.bookings.get(turn) == name }
-  }
-
-  edit calendar = calendars.get(audience) else return
-  calendar.pass_turn()
-  if calendar.is_empty() { calendars.swap_remove(audience) }
-}
-
-fn Planner.outlook(self, audience: Str, index: Size, doubt: Doubt) -> Outlook {
-  option = @options.value_at(index)
-  rest = @rest(audience, @options.key_at(index))
-  is_waiting = waiting.is_waiting(option.trial, rest, @exploration)
-  Outlook(option.responses, option.full_rest, doubt, is_waiting)
-}
-
-// Returns the spreads that count toward exploration. An old save's can't be divided among its
-// options, so it only counts while none of its rewards is for an option that has been removed.
-fn Planner.spreads(self) -> List<Spread> {
-  var spreads = List<Spread>(), old_rewards_kept = 0
-  for _, option in @options {
-    spreads.push(option.spread)
-    old_rewards_kept += option.responses.count - option.spread.count
-  }
-
-  if old_rewards_kept == @old_spread.count { spreads.push(@old_spread) }
-  spreads
-}
-
-// Describes each option to the search, as it stands for one audience.
-fn Planner.candidates(self, audience: Str) -> List<Candidate> {
-  claim result.size == @options.size and search.has_scores(result, @lookahead)
-  claim every index, candidate in result {
-    candidate.min_rest == @options.value_at(index).min_rest
-      and candidate.rest == @rest(audience, @options.key_at(index))
-  }
-
-  claim every index, candidate in result {
-    every turn in 0..@lookahead {
-      candidate.closed_turns.has(turn) == @is_closed(audience, @options.key_at(index), turn)
-    }
-  }
-
-  doubt = Doubt(@spreads(), @exploration)
-  outlooks = List.filled_by(@options.size, index => @outlook(audience, index, doubt))
-  range = outlook.range_of(outlooks)
-  all_tries = @all_tries()
-  due = List.filled_by(@lookahead, turn => @due(audience, turn))
-  due_turns = @due_turns(audience)
-  List.filled_by(@options.size, index => {
-    rest = @rest(audience, @options.key_at(index))
-    Candidate {
-      min_rest: @options.value_at(index).min_rest,
-      rest,
-      closed_turns: @closed_turns(audience, @options.key_at(index), due, due_turns),
-      is_newcomer: rest is none and not outlooks[index].has_responses(),
-      needs_retry: @needs_retry(@options.value_at(index), rest, all_tries),
-      first_scores: List.filled_by(
-        @lookahead,
-        turn => outlooks[index].first_score(rest, turn, range),
-      ),
-      repeat_scores: List.filled_by(@lookahead, gap => outlooks[index].score(gap, range)),
-    }
-  })
-}
-
-// Returns the turns of the lookahead in which an option can't be used, however long it has rested.
-// A booked turn is closed to all the other options, so the search has to pick the one that's due.
-fn Planner.closed_turns(
-  self,
-  audience: Str,
-  option: Str,
-  due: [Str?],
-  due_turns: Map<Text, List<Size>>,
-) -> List<Size> {
-  proved require @options.has(option) and @are_due_turns(audience, due_turns)
-  proved require due.size == @lookahead and every turn, name in due {
-    every other: Text { (name == other) == @is_due(audience, other, turn) }
-  }
-
-  claim every turn in 0..@lookahead { result.has(turn) == @is_closed(audience, option, turn) }
-
-  var closed = List<Size>()
-  if not @barred.has(option) and not @calendars.has(audience) { return closed }
-  for turn in 0..@lookahead {
-    invariant every done in closed { done < turn }
-    invariant every done in 0..turn { closed.has(done) == @is_closed(audience, option, done) }
-
-    is_taken = due[turn] is some(other) and other != option
-    is_saved = due_turns.get(option) is some(booked)
-      and booked.any(later => turn < later <= turn + @options[option].min_rest)
-    prove is_saved == @is_saved(audience, option, turn)
-    prove if due[turn] is some(other) { @is_due(audience, other, turn) }
-    prove is_taken == any other: Text { other != option and @is_due(audience, other, turn) }
-    if is_taken or is_saved or @is_barred(audience, option, turn) { closed.push(turn) }
-  }
-
-  closed
-}
-
-spec fn Planner.is_closed(self, audience: Str, option: Str, turn: Size) -> Bool {
-  @is_barred(audience, option, turn)
-    or @is_saved(audience, option, turn)
-    or any other: Text { other != option and @is_due(audience, other, turn) }
-}
-
-spec fn Planner.is_ready(self, audience: Str, option: Str, rotation: [Choice], turn: Size) -> Bool {
-  @is_rested(audience, option, rotation, turn)
-    and not @is_barred(audience, option, turn)
-    and not @is_saved(audience, option, turn)
-}
-
-// Whether an option exists and will have had its minimum rest by a turn of a rotation, both since
-// the audience last had it and since each earlier turn that uses it.
-spec fn Planner.is_rested(self, audience: Str, option: Str, rotation: [Choice], turn: Int) -> Bool {
-  min_rest = @min_rest(option) else return false
-  (if @rest(audience, option) is some(rest) { rest + turn >= min_rest } else { true })
-    and every earlier, choice in rotation {
-      if earlier < turn and choice is :use(used) and used == option {
-        turn - earlier - 1 >= min_rest
-      }
-    }
 }
 
 // The option's rest starts again, the audience's other options rest a turn longer, and no other
@@ -547,32 +371,6 @@ spec fn took_turn(before: Planner, after: Planner, audience: Str, option: Str) -
     })
     and keeps_other_audiences(before, after, audience)
     and calendar_advanced(before, after, audience)
-}
-
-// The audience's bars and bookings are each a turn nearer, and nobody else's have moved.
-spec fn calendar_advanced(before: Planner, after: Planner, audience: Str) -> Bool {
-  keeps_other_calendars(before, after, audience)
-    and after.booked(audience, 1 << 56) is none
-    and every turn: Size {
-      if turn < (1 << 56) {
-        after.booked(audience, turn) == before.booked(audience, turn + 1) and every option: Text {
-          after.has_own_bar(audience, option, turn)
-            == before.has_own_bar(audience, option, turn + 1)
-        }
-      }
-    }
-}
-
-// No curve, rest or bar for everyone changes, and nor does another audience's calendar.
-spec fn changes_only_calendar(before: Planner, after: Planner, audience: Str) -> Bool {
-  identical(after, Planner { ..before, calendars: after.calendars })
-    and keeps_other_calendars(before, after, audience)
-}
-
-spec fn keeps_other_calendars(before: Planner, after: Planner, audience: Str) -> Bool {
-  every other: Text {
-    other == audience or identical(after.calendars.get(other), before.calendars.get(other))
-  }
 }
 
 spec fn keeps_other_audiences(before: Planner, after: Planner, audience: Str) -> Bool {
