@@ -171,16 +171,17 @@ fn Planner.due_turns(self, audience: Str) -> Map<Text, List<Size>> {
   turns
 }
 
-// Whether an option is booked for a turn, isn't barred in it, and will have rested by then since
-// the audience last had it.
+// An option is due in a turn if it's booked for it, isn't barred in it, and will have rested by
+// then since the audience last had it.
 spec fn Planner.is_due(self, audience: Str, option: Str, turn: Size) -> Bool {
   @booked(audience, turn) == option
     and not @is_barred(audience, option, turn)
     and @is_rested(audience, option, [], turn)
 }
 
-// Whether using an option in a turn would leave it short of its minimum rest when it's due.
-spec fn Planner.is_saved(self, audience: Str, option: Str, turn: Size) -> Bool {
+// An option is held back in a turn if using it then would leave it short of its minimum rest when
+// it's due.
+spec fn Planner.is_held_back(self, audience: Str, option: Str, turn: Size) -> Bool {
   min_rest = @min_rest(option) else return false
   any later: Size {
     turn < later and later - turn - 1 < min_rest and @is_due(audience, option, later)

@@ -116,7 +116,7 @@ fn Planner.spreads(self) -> List<Spread> {
 spec fn Planner.is_ready(self, audience: Str, option: Str, rotation: [Choice], turn: Size) -> Bool {
   @is_rested(audience, option, rotation, turn)
     and not @is_barred(audience, option, turn)
-    and not @is_saved(audience, option, turn)
+    and not @is_held_back(audience, option, turn)
 }
 
 // Whether an option exists and will have had its minimum rest by a turn of a rotation, both since

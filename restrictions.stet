@@ -39,12 +39,12 @@ fn Planner.closed_turns(
     invariant every done in 0..turn { closed.has(done) == @is_closed(audience, option, done) }
 
     is_taken = due[turn] is some(other) and other != option
-    is_saved = due_turns.get(option) is some(booked)
+    is_held_back = due_turns.get(option) is some(booked)
       and booked.any(later => turn < later <= turn + @options[option].min_rest)
-    prove is_saved == @is_saved(audience, option, turn)
+    prove is_held_back == @is_held_back(audience, option, turn)
     prove if due[turn] is some(other) { @is_due(audience, other, turn) }
     prove is_taken == any other: Text { other != option and @is_due(audience, other, turn) }
-    if is_taken or is_saved or @is_barred(audience, option, turn) { closed.push(turn) }
+    if is_taken or is_held_back or @is_barred(audience, option, turn) { closed.push(turn) }
   }
 
   closed
@@ -52,7 +52,7 @@ fn Planner.closed_turns(
 
 spec fn Planner.is_closed(self, audience: Str, option: Str, turn: Size) -> Bool {
   @is_barred(audience, option, turn)
-    or @is_saved(audience, option, turn)
+    or @is_held_back(audience, option, turn)
     or any other: Text { other != option and @is_due(audience, other, turn) }
 }
 

@@ -183,13 +183,13 @@ fn Search.emptying_moves(self, picks: [Pick], better: [Move]) -> List<Move> {
   }
 
   var moves = List<Move>()
-  for wait in 1..@shortlists.size - picks.size {
-    turn = picks.size + wait
+  for ahead in 1..@shortlists.size - picks.size {
+    turn = picks.size + ahead
     ready = @shortlists[turn].filter(index => not @is_resting(picks, index, turn))
-    if ready.size > wait { continue }
+    if ready.size > ahead { continue }
     for index in ready {
       is_listed = better.any(move => move.index == index) or moves.any(move => move.index == index)
-      if is_listed or @candidates[index].min_rest < wait { continue }
+      if is_listed or @candidates[index].min_rest < ahead { continue }
       if @move_after(picks, index) is some(move) { moves.push(move) }
     }
   }

@@ -14,7 +14,7 @@ test "a booking is planned for its turn as that draws near, until it's cancelled
   expect listed(planner, "ann") == "" and menu(planner, "ann") == usual
 }
 
-test "an option is saved for a booking beyond the lookahead, or if that leaves turns empty" {
+test "an option is held back for a booking beyond the lookahead, or if that leaves turns empty" {
   var planner = canteen()
   planner.book("ann", "fish", 5)
   expect menu(planner, "ann") == "pasta fish pasta soup pasta"
@@ -24,7 +24,7 @@ test "an option is saved for a booking beyond the lookahead, or if that leaves t
   expect menu(planner, "bob") == "- - fish - -"
 }
 
-test "an option is saved for just as long as its minimum rest, however far off its booking is" {
+test "an option is held back for just as long as its minimum rest, however far off its booking is" {
   min_rest = each(5, 1000, 1 << 55)
   var planner = Planner()
   planner.add_option("feast", min_rest)

@@ -54,7 +54,7 @@ test "the same minimum changes nothing, and an unknown or removed option is refu
   expect planner.set_min_rest("soup", 1) fails :unknown_option("soup")
 }
 
-test "an option keeps its bars and bookings, and is saved for as long as its new minimum" {
+test "an option keeps its bars and bookings, and is held back for as long as its new minimum" {
   var planner = canteen()
   planner.bar("ann", "fish")
   planner.book("bob", "fish", 3)
