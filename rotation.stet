@@ -7,7 +7,7 @@
 pub module
 
 part option, planning, retry, bars, bookings, restrictions
-part following, forgetting, hindsight
+part laws/calls, laws/following, laws/forgetting, laws/hindsight
 
 import json { Json }
 import ./audience { Audience, is_one_turn_later }

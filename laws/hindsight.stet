@@ -1,18 +1,10 @@
-// Proves that a changed minimum rest is as good as one that was right from the start. Users can't
-// call anything here.
+// Proves that a changed minimum rest is as good as one that was right from the start.
 
 part of rotation
 
-// `record` is a choice and then a response.
-internal type Report =
-  | add_option(Text, Size, Size?)
-  | record_choice(Text, Text)
-  | record_response(Receipt, F64)
-  | skip_turn(Text)
-
-// Two planners add an option with the same full rest, one with a guess at its minimum, and are then
-// told the same things. Once the guess is put right, nothing is left to tell them apart, so all
-// their later plans are the same.
+// Two planners add an option with the same full rest, one with a guess at its minimum, and then get
+// the same additions, reports and skips. Once the guess is put right, nothing is left to tell them
+// apart, so all their later plans are the same.
 internal fn first_guess_leaves_no_trace(
   edit guessed: Planner,
   edit known: Planner,
@@ -20,7 +12,7 @@ internal fn first_guess_leaves_no_trace(
   guess: Size,
   min_rest: Size,
   full_rest: Size?,
-  reports: [Report],
+  calls: [Call],
 ) {
   proved require identical(guessed, known) and not known.options.has(option)
 
@@ -28,44 +20,28 @@ internal fn first_guess_leaves_no_trace(
 
   guessed.add_option(option, guess, full_rest)
   known.add_option(option, min_rest, guessed.options[option].full_rest)
-  for report in reports {
-    // No report looks at a minimum rest, so that stays the only difference.
+  for call in calls {
+    // None of those looks at a minimum rest, so that stays the only difference.
     invariant agree_but_for_guess(guessed, known, option, min_rest) and guessed.is_unbooked(option)
 
-    tell_both(edit guessed, edit known, option, min_rest, report)
+    tell_both(edit guessed, edit known, option, min_rest, call)
   }
 
   guessed.set_min_rest(option, min_rest)
 }
 
-// A report that's refused is passed over.
-fn tell_both(
-  edit guessed: Planner,
-  edit known: Planner,
-  option: Str,
-  min_rest: Size,
-  report: Report,
-) {
+// The law is only proved of additions, reports and skips, so the other calls are left out.
+fn tell_both(edit guessed: Planner, edit known: Planner, option: Str, min_rest: Size, call: Call) {
   proved require agree_but_for_guess(guessed, known, option, min_rest)
 
   claim agree_but_for_guess(guessed, known, option, min_rest)
   claim if (old guessed).is_unbooked(option) { guessed.is_unbooked(option) }
 
-  match report {
-    :add_option(name, other_min_rest, full_rest) => {
-      guessed.add_option(name, other_min_rest, full_rest) catch _ {}
-      known.add_option(name, other_min_rest, full_rest) catch _ {}
-    }
-    :record_choice(audience, name) =>
-      choose_in_both(edit guessed, edit known, option, min_rest, audience, name)
-    :record_response(receipt, reward) => {
-      guessed.record_response(receipt, reward) catch _ {}
-      known.record_response(receipt, reward) catch _ {}
-    }
-    :skip_turn(audience) => {
-      guessed.skip_turn(audience)
-      known.skip_turn(audience)
-    }
+  if call is :record_choice(audience, name) {
+    choose_in_both(edit guessed, edit known, option, min_rest, audience, name)
+  } else if call is :add_option(_, _, _) | :record_response(_, _) | :skip_turn(_) {
+    make_call(edit guessed, call)
+    make_call(edit known, call)
   }
 }
 

@@ -1,22 +1,6 @@
-// Proves that a removed option's rewards leave no trace. Users can't call anything here.
+// Proves that a removed option's rewards leave no trace.
 
 part of rotation
-
-// The calls that change a planner. `record` is a choice and then a response.
-internal type Call =
-  | add_option(Text, Size, Size?)
-  | set_min_rest(Text, Size)
-  | remove_option(Text)
-  | record_choice(Text, Text)
-  | record_response(Receipt, F64)
-  | skip_turn(Text)
-  | bar(Text, Text)
-  | bar_turns(Text, Text, Size, Size)
-  | lift_bars(Text, Text)
-  | bar_for_everyone(Text)
-  | lift_bar_for_everyone(Text)
-  | book(Text, Text, Size)
-  | cancel_booking(Text, Size)
 
 // Two planners get the same calls, except that one is never told an option's responses. Once that
 // option is removed, nothing is left to tell them apart, so all their later plans are the same.
@@ -40,55 +24,23 @@ internal fn removal_forgets_rewards(
   remove_from_both(edit told, edit untold, option, option)
 }
 
-// A call that's refused is passed over.
 fn call_both(edit told: Planner, edit untold: Planner, option: Str, call: Call) {
   proved require agree_apart_from(told, untold, option)
 
   claim agree_apart_from(told, untold, option)
 
   match call {
-    :add_option(name, min_rest, full_rest) => {
-      told.add_option(name, min_rest, full_rest) catch _ {}
-      untold.add_option(name, min_rest, full_rest) catch _ {}
-    }
+    :remove_option(name) => remove_from_both(edit told, edit untold, option, name)
+    :record_choice(audience, name) => choose(edit told, edit untold, option, audience, name)
+    :record_response(receipt, reward) => respond(edit told, edit untold, option, receipt, reward)
+    // The prover only manages this one if it's written out.
     :set_min_rest(name, min_rest) => {
       told.set_min_rest(name, min_rest) catch _ {}
       untold.set_min_rest(name, min_rest) catch _ {}
     }
-    :remove_option(name) => remove_from_both(edit told, edit untold, option, name)
-    :record_choice(audience, name) => choose(edit told, edit untold, option, audience, name)
-    :record_response(receipt, reward) => respond(edit told, edit untold, option, receipt, reward)
-    :skip_turn(audience) => {
-      told.skip_turn(audience)
-      untold.skip_turn(audience)
-    }
-    :bar(audience, name) => {
-      told.bar(audience, name) catch _ {}
-      untold.bar(audience, name) catch _ {}
-    }
-    :bar_turns(audience, name, first, last) => {
-      told.bar_turns(audience, name, first, last) catch _ {}
-      untold.bar_turns(audience, name, first, last) catch _ {}
-    }
-    :lift_bars(audience, name) => {
-      told.lift_bars(audience, name) catch _ {}
-      untold.lift_bars(audience, name) catch _ {}
-    }
-    :bar_for_everyone(name) => {
-      told.bar_for_everyone(name) catch _ {}
-      untold.bar_for_everyone(name) catch _ {}
-    }
-    :lift_bar_for_everyone(name) => {
-      told.lift_bar_for_everyone(name) catch _ {}
-      untold.lift_bar_for_everyone(name) catch _ {}
-    }
-    :book(audience, name, turn) => {
-      told.book(audience, name, turn) catch _ {}
-      untold.book(audience, name, turn) catch _ {}
-    }
-    :cancel_booking(audience, turn) => {
-      told.cancel_booking(audience, turn)
-      untold.cancel_booking(audience, turn)
+    else => {
+      make_call(edit told, call)
+      make_call(edit untold, call)
     }
   }
 }
@@ -133,11 +85,6 @@ fn remove_from_both(edit told: Planner, edit untold: Planner, option: Str, name:
   )
   told.remove_option(name) catch _ {}
   untold.remove_option(name) catch _ {}
-}
-
-spec fn are_same(a: Planner, b: Planner) -> Bool {
-  identical(a, Planner { ..b, options: a.options })
-    and identical(a.options.entry_list(), b.options.entry_list())
 }
 
 // Whether two planners are the same in everything but what they've learned of one option.

@@ -1,4 +1,4 @@
-// Proves that whoever follows the plans is served what they booked. Users can't call anything here.
+// Proves that whoever follows the plans is served what they booked.
 
 part of rotation
 
@@ -53,34 +53,24 @@ fn make_harmless_calls(
   for call in calls { make_if_harmless(edit planner, audience, option, turn, call) }
 }
 
-// It leaves out just the calls that cancel the booking, bar or remove its option, or take one of
-// the audience's turns. A call that's refused is passed over.
 fn make_if_harmless(edit planner: Planner, audience: Str, option: Str, turn: Size, call: Call) {
   proved require planner.is_due(audience, option, turn)
 
   claim planner.is_due(audience, option, turn)
 
-  {
-    match call {
-      :add_option(name, min_rest, full_rest) => planner.add_option(name, min_rest, full_rest)
-      :set_min_rest(name, min_rest) => planner.set_min_rest(name, min_rest)
-      :remove_option(name) => if name != option { planner.remove_option(name) }
-      :record_choice(who, name) => if who != audience { planner.record_choice(who, name) }
-      :record_response(receipt, reward) => planner.record_response(receipt, reward)
-      :skip_turn(who) => if who != audience { planner.skip_turn(who) }
-      :bar(who, name) => if who != audience or name != option { planner.bar(who, name) }
-      :bar_turns(who, name, first, last) => if who != audience
-          or name != option
-          or not (first <= turn <= last) {
-        planner.bar_turns(who, name, first, last)
-      }
-      :lift_bars(who, name) => planner.lift_bars(who, name)
-      :bar_for_everyone(name) => if name != option { planner.bar_for_everyone(name) }
-      :lift_bar_for_everyone(name) => planner.lift_bar_for_everyone(name)
-      :book(who, name, other) => planner.book(who, name, other)
-      :cancel_booking(who, other) => if who != audience or other != turn {
-        planner.cancel_booking(who, other)
-      }
-    }
-  } catch _ {}
+  if not call.may_spoil(audience, option, turn) { make_call(edit planner, call) }
+}
+
+// Whether a call cancels a booking, bars or removes its option, or takes one of its audience's
+// turns. The law leaves out just these.
+fn Call.may_spoil(self, audience: Str, option: Str, turn: Size) -> Bool {
+  match self {
+    :cancel_booking(who, when) => who == audience and when == turn
+    :bar(who, name) => who == audience and name == option
+    :bar_turns(who, name, first, last) =>
+      who == audience and name == option and first <= turn <= last
+    :bar_for_everyone(name) | :remove_option(name) => name == option
+    :record_choice(who, _) | :skip_turn(who) => who == audience
+    else => false
+  }
 }
