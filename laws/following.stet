@@ -1,4 +1,4 @@
-// Proves that whoever follows the plans is served what they booked.
+// The law of following: whoever follows the plans is served what they booked.
 
 part of rotation
 

@@ -1,4 +1,4 @@
-// Proves that a removed option's rewards leave no trace.
+// The law of forgetting: a removed option's rewards leave no trace.
 
 part of rotation
 
@@ -18,21 +18,23 @@ internal fn removal_forgets_rewards(
     // The rewards never get outside their own option, which is all that the removal takes away.
     invariant agree_apart_from(told, untold, option)
 
-    call_both(edit told, edit untold, option, call)
+    forgetting_survives_call(edit told, edit untold, option, call)
   }
 
-  remove_from_both(edit told, edit untold, option, option)
+  forgetting_survives_removal(edit told, edit untold, option, option)
 }
 
-fn call_both(edit told: Planner, edit untold: Planner, option: Str, call: Call) {
+fn forgetting_survives_call(edit told: Planner, edit untold: Planner, option: Str, call: Call) {
   proved require agree_apart_from(told, untold, option)
 
   claim agree_apart_from(told, untold, option)
 
   match call {
-    :remove_option(name) => remove_from_both(edit told, edit untold, option, name)
-    :record_choice(audience, name) => choose(edit told, edit untold, option, audience, name)
-    :record_response(receipt, reward) => respond(edit told, edit untold, option, receipt, reward)
+    :remove_option(name) => forgetting_survives_removal(edit told, edit untold, option, name)
+    :record_choice(audience, name) =>
+      forgetting_survives_choice(edit told, edit untold, option, audience, name)
+    :record_response(receipt, reward) =>
+      forgetting_survives_response(edit told, edit untold, option, receipt, reward)
     // The prover only manages this one if it's written out.
     :set_min_rest(name, min_rest) => {
       told.set_min_rest(name, min_rest) catch _ {}
@@ -45,33 +47,51 @@ fn call_both(edit told: Planner, edit untold: Planner, option: Str, call: Call) 
   }
 }
 
-fn choose(edit told: Planner, edit untold: Planner, option: Str, audience: Str, name: Str) {
+fn forgetting_survives_choice(
+  edit told: Planner,
+  edit untold: Planner,
+  option: Str,
+  audience: Str,
+  name: Str,
+) {
   proved require agree_apart_from(told, untold, option)
 
   claim agree_apart_from(told, untold, option)
 
+  // The two agree entry by entry, but a choice finds its option by name. Unless that's the one
+  // whose responses are untold, both find the same, and so change it in the same way.
   prove name == option or identical(told.options.get(name), untold.options.get(name))
   _ = told.record_choice(audience, name) catch _ {}
   _ = untold.record_choice(audience, name) catch _ {}
   prove name == option or identical(told.options.get(name), untold.options.get(name))
+
+  // A choice changes three fields, and the prover needs to compare them one at a time.
   prove identical(told.audiences, untold.audiences)
   prove identical(told.calendars, untold.calendars)
   prove told.options.size == untold.options.size
 }
 
-fn respond(edit told: Planner, edit untold: Planner, option: Str, receipt: Receipt, reward: F64) {
+fn forgetting_survives_response(
+  edit told: Planner,
+  edit untold: Planner,
+  option: Str,
+  receipt: Receipt,
+  reward: F64,
+) {
   proved require agree_apart_from(told, untold, option)
 
   claim agree_apart_from(told, untold, option)
 
   told.record_response(receipt, reward) catch _ {}
   if receipt.option == option { return }
+
+  // Any other option was the same in both, so it learns the same.
   prove identical((old told).options.get(receipt.option), untold.options.get(receipt.option))
   untold.record_response(receipt, reward) catch _ {}
   prove identical(told.options.get(receipt.option), untold.options.get(receipt.option))
 }
 
-fn remove_from_both(edit told: Planner, edit untold: Planner, option: Str, name: Str) {
+fn forgetting_survives_removal(edit told: Planner, edit untold: Planner, option: Str, name: Str) {
   proved require agree_apart_from(told, untold, option)
 
   claim agree_apart_from(told, untold, option)

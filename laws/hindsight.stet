@@ -1,4 +1,4 @@
-// Proves that a changed minimum rest is as good as one that was right from the start.
+// The law of hindsight: a changed minimum rest is as good as one that was right from the start.
 
 part of rotation
 
@@ -24,28 +24,34 @@ internal fn first_guess_leaves_no_trace(
     // None of those looks at a minimum rest, so that stays the only difference.
     invariant agree_but_for_guess(guessed, known, option, min_rest) and guessed.is_unbooked(option)
 
-    tell_both(edit guessed, edit known, option, min_rest, call)
+    hindsight_survives_call(edit guessed, edit known, option, min_rest, call)
   }
 
   guessed.set_min_rest(option, min_rest)
 }
 
 // The law is only proved of additions, reports and skips, so the other calls are left out.
-fn tell_both(edit guessed: Planner, edit known: Planner, option: Str, min_rest: Size, call: Call) {
+fn hindsight_survives_call(
+  edit guessed: Planner,
+  edit known: Planner,
+  option: Str,
+  min_rest: Size,
+  call: Call,
+) {
   proved require agree_but_for_guess(guessed, known, option, min_rest)
 
   claim agree_but_for_guess(guessed, known, option, min_rest)
   claim if (old guessed).is_unbooked(option) { guessed.is_unbooked(option) }
 
   if call is :record_choice(audience, name) {
-    choose_in_both(edit guessed, edit known, option, min_rest, audience, name)
+    hindsight_survives_choice(edit guessed, edit known, option, min_rest, audience, name)
   } else if call is :add_option(_, _, _) | :record_response(_, _) | :skip_turn(_) {
     make_call(edit guessed, call)
     make_call(edit known, call)
   }
 }
 
-fn choose_in_both(
+fn hindsight_survives_choice(
   edit guessed: Planner,
   edit known: Planner,
   option: Str,
@@ -58,6 +64,8 @@ fn choose_in_both(
   claim agree_but_for_guess(guessed, known, option, min_rest)
   claim if (old guessed).is_unbooked(option) { guessed.is_unbooked(option) }
 
+  // The two agree entry by entry, but a choice finds its option by name. Both find the same one,
+  // but for the guess.
   prove identical(
     known.options.get(name),
     guessed.options.get(name)
@@ -65,9 +73,13 @@ fn choose_in_both(
   )
   _ = guessed.record_choice(audience, name) catch _ {}
   _ = known.record_choice(audience, name) catch _ {}
+
+  // A choice changes three fields, and the prover needs to compare them one at a time.
   prove identical(guessed.audiences, known.audiences)
   prove identical(guessed.calendars, known.calendars)
   prove identical(guessed, Planner { ..known, options: guessed.options })
+
+  // The options keep their order, and the chosen one changes in the same way whatever its minimum.
   prove guessed.options.keys() == known.options.keys()
   prove identical(
     known.options.get(name),
