@@ -1,4 +1,5 @@
 import random
+import ./tests/drawn { ShortRest }
 
 fn fitted(responses: [(Int, F64)]) -> Curve {
   var kept = Responses()
@@ -33,8 +34,6 @@ test "equal rewards give exactly that reward" {
 test "the largest rewards don't overflow" {
   expect fitted([(0, 1e100), (0, 1e100), (1, -1e100), (1, -1e100)]).reward_at(0) == 0.0
 }
-
-type ShortRest = Int where 0 <= it <= 6
 
 // The textbook formula for the best fit that never falls: the greatest, over spans that start at or
 // before the rest, of the least mean of a span that ends at or after it.

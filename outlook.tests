@@ -1,3 +1,5 @@
+import ./tests/drawn { ShortRest }
+
 fn responses_of(reports: [(Int, F64)]) -> Responses {
   var responses = Responses()
   for (rest, reward) in reports { responses.add(rest, reward) }
@@ -48,8 +50,6 @@ test "the range runs from the worst score with no rest to the best with a full o
   outlooks = all.map(responses => Outlook(responses, full_rest: 2, doubt: with_margin(0.0)))
   expect range_of(outlooks) == Range { worst: 1.0, best: 9.0 }
 }
-
-type ShortRest = Int where 0 <= it <= 6
 
 test "more rest never scores less, and with no doubt the score is the fitted curve" (
   reports: List<(ShortRest, i8)>,

@@ -1,8 +1,5 @@
-fn planner_with(options: [(Str, Int)]) -> Planner {
-  var planner = Planner()
-  for (name, min_rest) in options { planner.add_option(name, min_rest) }
-  planner
-}
+import ./tests/drawn { Diner, Dish }
+import ./tests/helpers { menu, planned_names, planner_with, reopened }
 
 fn Planner.first_rewards(self, option: Str, count: Size) -> List<F64> {
   fitted = @curve(option) else panic("the option has had responses")
@@ -131,7 +128,7 @@ test "the most extreme rewards and exploration still give a sound plan" {
   }
 
   planner.record("bob", "liver", -1e100)
-  expect planner.plan("ann").names() == "pie liver pie"
+  expect menu(planner, "ann") == "pie liver pie"
 }
 
 test "a late response to a removed option is refused until the option is added again" {
@@ -169,27 +166,23 @@ test "a receipt that's reported twice counts twice" {
 test "names are compared exactly, even after a save" {
   var planner = planner_with([("soup", 1), ("Soup", 1)])
   planner.record("ann", "soup", 5.0)
-  planner = json.decode<Planner>(json.encode(planner))
+  planner = reopened(planner)
   expect planner.rest("ann", "soup") == 0 and planner.rest("ann", "Soup") is none
   expect planner.plan("ann").next == :use("Soup")
   expect planner.rest("Ann", "soup") is none
   expect planner.record("ann", "SOUP", 5.0) fails :unknown_option("SOUP")
 }
 
-fn Plan.names(self) -> Text {
-  @rotation.map(choice => if choice is :use(name) { name } else { "-" }).join(" ")
-}
-
 expect Planner(2).plan("ann") == Plan { next: :none_ready, rotation: [:none_ready, :none_ready] }
 
 test "with nothing learned, the options take turns" {
-  expect planner_with([("a", 0), ("b", 0), ("c", 0)]).plan("ann").names() == "a b c a b"
+  expect menu(planner_with([("a", 0), ("b", 0), ("c", 0)]), "ann") == "a b c a b"
 }
 
 test "the answer says when none is ready, until enough turns have been skipped" {
   var planner = planner_with([("soup", 2)])
   planner.record("ann", "soup", 1.0)
-  expect planner.plan("ann").names() == "- - soup - -"
+  expect menu(planner, "ann") == "- - soup - -"
   expect planner.plan("bob").next == :use("soup")
 
   planner.skip_turn("ann")
@@ -207,8 +200,7 @@ test "the favorite is saved even though it's the best right now" {
     planner.record("ann", option, reward)
   }
 
-  expect planner.plan("ann").names()
-    == if lookahead == 1 { "pizza" } else { "salad pizza salad pizza" }
+  expect menu(planner, "ann") == if lookahead == 1 { "pizza" } else { "salad pizza salad pizza" }
 }
 
 test "an option that's added later is tried next" {
@@ -229,14 +221,14 @@ test "two newcomers go in the order that earns more, whichever was added first" 
   var newcomers = [("stew", 5), ("soup", 1)]
   if each(false, true) { newcomers.reverse() }
   for (name, rest) in newcomers { planner.add_option(name, min_rest: rest, full_rest: rest) }
-  expect planner.plan("ann").names() == "soup stew soup"
+  expect menu(planner, "ann") == "soup stew soup"
 }
 
 test "a newcomer waits only to avoid an empty turn" {
   var planner = planner_with([("soup", each(0, 1))])
   planner.record("bob", "soup", 1.0)
   planner.add_option("stew", min_rest: 9)
-  expect planner.plan("ann").names()
+  expect menu(planner, "ann")
     == if planner.min_rest("soup") == 0 {
       "stew soup soup soup soup"
     } else {
@@ -268,7 +260,7 @@ test "an option that awaits its first response recovers from the worst score to 
 
   // The stew is worth 0, 5 and then about 7. The pie isn't ready, so it only has to beat the soup.
   for expected in ["soup", "soup", "stew"] {
-    expect planner.plan("ann").names() == expected
+    expect menu(planner, "ann") == expected
     planner.skip_turn("ann")
   }
 }
@@ -277,22 +269,20 @@ test "a removed option isn't planned, and still has to rest if it comes back" {
   var planner = planner_with([("soup", 0), ("stew", 0)])
   planner.record("ann", "soup", 1.0)
   planner.remove_option("soup")
-  expect planner.plan("ann").names() == "stew stew stew stew stew"
+  expect menu(planner, "ann") == "stew stew stew stew stew"
 
   planner.remove_option("stew")
   planner.add_option("soup", min_rest: 2)
-  expect planner.plan("ann").names() == "- - soup - -" and planner.curve("soup") is none
+  expect menu(planner, "ann") == "- - soup - -" and planner.curve("soup") is none
 }
 
 test "ties still go by the order of adding after a removal" {
   var planner = planner_with([("a", 0), ("b", 0), ("c", 0), ("d", 0)])
   planner.remove_option("a")
   planner.add_option("a")
-  expect planner.plan("ann").names() == "b c d a b"
+  expect menu(planner, "ann") == "b c d a b"
 }
 
-type Dish = soup | stew | pie
-type Diner = ann | bob
 type MinRest = Int where 0 <= it <= 4
 type Event = follow_plan(Diner, i8) | overrule(Diner, Dish, i8) | skip(Diner)
 
@@ -329,7 +319,7 @@ test "plans and rests agree with each audience's own history" (
         expect planner.rest(each_diner.name, dish.name) == rest_in(history, dish)
       }
 
-      for planned in planner.plan(each_diner.name).names().split(' ') {
+      for planned in planned_names(planner, each_diner.name) {
         ready = Dish.all.filter(dish => (rest_in(history, dish) else 99) >= min_rests[Int(dish)])
         expect if planned == "-" {
           ready.is_empty()
@@ -346,7 +336,7 @@ test "plans and rests agree with each audience's own history" (
 test "a planner that's saved and read back is the same" (reports: List<(Diner, Dish, Reward)>) {
   var planner = planner_with(Dish.all.map(dish => (dish.name, Int(dish))))
   for (diner, dish, reward) in reports { planner.record(diner.name, dish.name, reward) }
-  restored = json.decode<Planner>(json.encode(planner))
+  restored = reopened(planner)
   expect restored == planner and restored.plan("ann") == planner.plan("ann")
 }
 
@@ -412,7 +402,7 @@ test "an old save's rewards count toward exploration until an option that had so
   // New responses don't stand in for the old one that's gone.
   planner.add_option("stew")
   planner.record("ann", "stew", 4.5)
-  expect json.decode<Planner>(json.encode(planner)).explores_by([2.5, 4.5])
+  expect reopened(planner).explores_by([2.5, 4.5])
 }
 
 // Written when the default full rest was 10 past the minimum, after rewards of 9, 2 and 7.
@@ -453,14 +443,14 @@ test "a save is read back after an option that had responses is removed" {
   var planner = json.decode<Planner>(first_save)
   planner.remove_option("soup")
   if each(false, true) { planner.add_option("soup", full_rest: 1) }
-  expect json.decode<Planner>(json.encode(planner)) == planner
+  expect reopened(planner) == planner
 }
 
 test "the longest minimum rest means once only" {
   var planner = planner_with([("welcome", 1 << 56)])
-  expect planner.plan("ann").names() == "welcome - - - -"
+  expect menu(planner, "ann") == "welcome - - - -"
   planner.record("ann", "welcome", 1.0)
-  expect planner.plan("ann").names() == "- - - - -"
+  expect menu(planner, "ann") == "- - - - -"
 }
 
 // Adding the turns of the lookahead to this rest once overflowed.
@@ -470,7 +460,7 @@ test "the longest rest that a save can hold is planned for" {
 }
 
 test "any planner that a save can hold has a plan" (planner: Planner) {
-  restored = json.decode<Planner>(json.encode(planner))
+  restored = reopened(planner)
   for audience in planner.audiences.keys() + ["someone new"] {
     expect restored.plan(audience) == planner.plan(audience)
   }
@@ -486,7 +476,7 @@ test "an option with responses has a plan, whatever a save says it's waiting for
   for (diner, dish, reward) in reports { planner.record(diner.name, dish.name, reward) }
   planner.options["soup"].unanswered = unanswered
   planner.options["soup"].trial = waiting_for
-  restored = json.decode<Planner>(json.encode(planner))
+  restored = reopened(planner)
   for diner in Diner.all { expect restored.plan(diner.name) == planner.plan(diner.name) }
 }
 
@@ -497,6 +487,6 @@ test "a long playlist is planned at the longest lookahead" {
     planner.record("ann", "{song}", F64(song))
   }
 
-  expect planner.plan("bob").names() == "1999 1998 1997 1996 1995 1994 1993 1992"
-  expect planner.plan("ann").names() == "1899 1900 1901 1902 1903 1904 1905 1906"
+  expect menu(planner, "bob") == "1999 1998 1997 1996 1995 1994 1993 1992"
+  expect menu(planner, "ann") == "1899 1900 1901 1902 1903 1904 1905 1906"
 }

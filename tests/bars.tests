@@ -1,6 +1,7 @@
 import json
 import rotation { Planner, Problem }
-import ./canteen { canteen, menu, reopened, usual }
+import ./canteen { canteen, usual }
+import ./helpers { menu, reopened }
 
 test "an audience's bars and the bars for everyone add up, and are lifted apart" {
   var planner = canteen()

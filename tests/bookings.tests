@@ -1,6 +1,8 @@
 import json
 import rotation { Planner, Problem }
-import ./canteen { canteen, listed, menu, reopened, usual }
+import ./canteen { canteen, usual }
+import ./drawn { Diner, Dish }
+import ./helpers { listed, menu, reopened }
 
 test "a booking is planned for its turn as that draws near, until it's cancelled" {
   var planner = canteen()
@@ -171,8 +173,6 @@ test "a save whose bars or bookings couldn't have been made is refused" {
   expect json.try_decode<Planner>(json.encode(planner).replace(good, bad)) is none
 }
 
-type Dish = fish | pasta | soup
-type Diner = ann | bob
 type Turn = Int where 0 <= it <= 9
 type Event = book(Diner, Dish, Turn) | set_min_rest(Dish, Turn) | follow_plan(Diner, i8)
 

@@ -1,5 +1,4 @@
-// The planner that the tests of bars, bookings and changed minimum rests start from.
-import json
+// A small planner whose plans are easy to work out by hand, for any test to start from.
 import rotation { Planner }
 
 // What an audience gets if it has had nothing.
@@ -14,25 +13,3 @@ pub fn canteen() -> Planner {
 
   planner
 }
-
-// Returns an audience's rotation, with "-" for a turn that has none ready.
-pub fn menu(planner: Planner, audience: Str) -> Text {
-  planner.plan(audience).rotation
-    .map(choice => if choice is :use(name) { name } else { "-" })
-    .join(" ")
-}
-
-// A booking that can't be kept is in parentheses.
-pub fn listed(planner: Planner, audience: Str) -> Text {
-  planner.bookings(audience)
-    .map(booking => {
-      if booking.can_be_kept {
-        "{booking.option} {booking.turn}"
-      } else {
-        "({booking.option} {booking.turn})"
-      }
-    })
-    .join(", ")
-}
-
-pub fn reopened(planner: Planner) -> Planner { json.decode<Planner>(json.encode(planner)) }

@@ -2,8 +2,8 @@
 import json
 import random
 import rotation { Planner, Receipt }
-import ./canteen { menu, reopened }
 import ./crowd { Crowd }
+import ./helpers { menu, reopened }
 
 fn three_reminders(delay: Size, exploration: F64 = 0.5) -> Crowd {
   var planner = Planner(exploration: exploration)

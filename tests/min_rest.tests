@@ -3,7 +3,9 @@ import json
 import rotation { Planner, Problem, Step }
 import sim
 import tasks
-import ./canteen { canteen, listed, menu, reopened, usual }
+import ./canteen { canteen, usual }
+import ./drawn { Diner, Dish, ShortRest }
+import ./helpers { listed, menu, reopened }
 
 test "a minimum rest can be made longer or shorter, and the curve is kept" {
   var planner = canteen()
@@ -179,12 +181,9 @@ test "a booking that's already spoiled doesn't stop a longer minimum, and a shor
 expect "{Problem.booking_in_the_way("ann", 5)}"
   == `the booking for "ann" in turn 5 would be short of that minimum rest`
 
-type Dish = fish | pasta | soup
-type Diner = ann | bob
-type ShortRest = Int where 0 <= it <= 6
 type Event = serve(Diner, Dish, i8?) | skip(Diner)
 
-fn planner_with(min_rests: [ShortRest], full_rests: [ShortRest]) -> Planner {
+fn dishes_with(min_rests: [ShortRest], full_rests: [ShortRest]) -> Planner {
   var planner = Planner()
   for at, dish in Dish.all {
     planner.add_option(dish.name, min_rests[at], Size(full_rests[at]))
@@ -207,7 +206,7 @@ test "plans are those of a planner that had the new minimums from the start" (
   full_rests: [ShortRest; 3],
   events: List<Event>,
 ) {
-  var guessed = planner_with(first_guesses, full_rests), known = planner_with(min_rests, full_rests)
+  var guessed = dishes_with(first_guesses, full_rests), known = dishes_with(min_rests, full_rests)
   for event in events {
     apply(edit guessed, event)
     apply(edit known, event)

@@ -1,7 +1,7 @@
 // Compares the planner with a slow model that keeps every report and tries every rotation.
-import json
 import random
 import rotation { Booking, Curve, Planner }
+import ./helpers { planned_names, reopened }
 
 data Response { rest: Int, reward: F64 }
 
@@ -206,8 +206,7 @@ fn Model.rotations(
 }
 
 fn Model.expect_best_plan(self, planner: Planner, audience: Str) {
-  names: List<Text> =
-    planner.plan(audience).rotation.map(choice => if choice is :use(name) { name } else { empty })
+  names = planned_names(planner, audience)
   allowed = @rotations(audience, @scores(planner, audience), @histories[audience], @lookahead)
   planned = allowed.first_where(other => other.names == names) else panic("the plan isn't allowed")
   best = allowed.min_by(
@@ -404,7 +403,7 @@ test "with bars and bookings, no rotation beats the plan, and the lists agree" (
     }
 
     for _ in 0..rng.below(3) { model.set_random_min_rest(edit planner, edit rng) }
-    if rng.chance(0.2) { planner = json.decode<Planner>(json.encode(planner)) }
+    if rng.chance(0.2) { planner = reopened(planner) }
 
     model.expect_same_records(planner)
     for audience, _ in model.histories {

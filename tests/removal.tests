@@ -1,10 +1,11 @@
 // Removes an option whose rewards were wrong, and carries on.
 import json
 import rotation { Plan, Planner, Problem, Reward, Step }
-import ./canteen { menu, reopened }
+import ./drawn { Diner, Dish, TinyRest }
+import ./helpers { menu, reopened }
 
 // Bob has cake, which is then removed. His response may never come.
-fn planner_after_cake(response: F64?, is_saved_first: Bool = false) -> Planner {
+fn planner_after_cake(response: F64?, reopens_first: Bool = false) -> Planner {
   var planner = Planner()
   for dish in ["pizza", "salad", "soup", "cake"] { planner.add_option(dish) }
   if response is some(reward) {
@@ -13,7 +14,7 @@ fn planner_after_cake(response: F64?, is_saved_first: Bool = false) -> Planner {
     planner.record_choice("bob", "cake")
   }
 
-  if is_saved_first { planner = json.decode<Planner>(json.encode(planner)) }
+  if reopens_first { planner = reopened(planner) }
   planner.remove_option("cake")
   planner
 }
@@ -39,7 +40,7 @@ test "the favorite is served once a dish with a wild reward has been removed" {
 
 test "the plans are the same whatever the removed dish's reward was, and after a save" {
   responses: List<F64?> = [1e100, -1e100, none]
-  planner = planner_after_cake(each(responses), is_saved_first: each(false, true))
+  planner = planner_after_cake(each(responses), reopens_first: each(false, true))
   expect anns_plans(planner) == anns_plans(planner_after_cake(1e6))
 }
 
@@ -95,18 +96,14 @@ test "the cure for a wild reward cancels bookings, and keeps rests, bars and rec
   expect planner.curve("fish")?.steps == [Step { rest: 102, reward: 7.0, responses: 1 }]
 }
 
-type Dish = cake | pizza | salad
-type Diner = ann | bob
-type ShortRest = Int where 0 <= it <= 3
-
 type Event =
-  | add(Dish, ShortRest, ShortRest)
-  | set_min_rest(Dish, ShortRest)
+  | add(Dish, TinyRest, TinyRest)
+  | set_min_rest(Dish, TinyRest)
   | remove(Dish)
   | serve(Diner, Dish, Reward)
   | skip(Diner)
-  | bar(Diner, Dish, ShortRest, ShortRest)
-  | book(Diner, Dish, ShortRest)
+  | bar(Diner, Dish, TinyRest, TinyRest)
+  | book(Diner, Dish, TinyRest)
   | save
 
 // An event that the planner refuses is passed over. `unheard` is a dish whose responses never come.
@@ -121,7 +118,7 @@ fn apply(edit planner: Planner, event: Event, unheard: Dish? = none) {
       :skip(diner) => planner.skip_turn(diner.name)
       :bar(diner, dish, first, last) => planner.bar_turns(diner.name, dish.name, first, last)
       :book(diner, dish, turn) => planner.book(diner.name, dish.name, turn)
-      :save => planner = json.decode<Planner>(json.encode(planner))
+      :save => planner = reopened(planner)
     }
   } catch Problem(_) {}
 }

@@ -1,8 +1,8 @@
 // Follows the plans after one option has had a poor rating.
 import random
 import rotation { Planner, Receipt }
-import ./canteen { reopened }
 import ./crowd { Crowd, strangers }
+import ./helpers { reopened }
 
 fn three_dishes(exploration: F64 = 0.5) -> Planner {
   var planner = Planner(exploration: exploration)

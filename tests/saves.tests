@@ -1,6 +1,7 @@
 // Reads old saves, and saves that have had a part cut out.
 import json { Json }
 import rotation { Planner }
+import ./drawn { Dish }
 
 // Returns a save without the member at a path. It's still valid JSON.
 fn without(save: Str, path: [Str]) -> Text {
@@ -53,17 +54,15 @@ fn expect_every_field_needed(planner: Planner) {
   })
 }
 
-type Dish = soup | stew | pie
-
-// An old save may lack responses, as this one does for the pie.
+// An old save may lack responses, as this one does for the pasta.
 const old_save = `{"options":{"soup":{"min_rest":1,"full_rest":3,"responses":{"by_rest":[{"rest":3,"reward":2,"responses":1}],"count":1}},`
-  + `"pie":{"min_rest":2,"full_rest":12}},`
-  + `"audiences":{"ann":{"turns":2,"last_used":{"soup":0,"pie":1}}},`
+  + `"pasta":{"min_rest":2,"full_rest":12}},`
+  + `"audiences":{"ann":{"turns":2,"last_used":{"soup":0,"pasta":1}}},`
   + `"spread":{"count":2,"mean":2.5,"squares":0.5},"lookahead":5,"exploration":0.5}`
 
 test "an option that lacks its responses in an old save has no curve" {
   planner = json.decode<Planner>(old_save)
-  expect planner.curve("pie") is none and planner.curve("soup")?.reward_at(3) == 2.0
+  expect planner.curve("pasta") is none and planner.curve("soup")?.reward_at(3) == 2.0
 }
 
 test "no field can be left out of a save, even of a planner that came from an old one" (
@@ -84,7 +83,7 @@ test "no field can be left out of a save, even of a planner that came from an ol
 data Canteen is Json { planner: Planner }
 
 test "an old planner opens inside a caller's own record" {
-  save = without(old_save, ["options", "pie"])
+  save = without(old_save, ["options", "pasta"])
   expect json.decode<Canteen>("\{\"planner\":{save}}").planner == json.decode<Planner>(save)
 }
 

@@ -1,7 +1,8 @@
 // Gives two options the same ratings in different orders.
 import random
 import rotation { Planner, Receipt }
-import ./canteen { menu, reopened }
+import ./drawn { TinyRest }
+import ./helpers { menu, reopened }
 
 // Each rating is from a new audience, so it's for a first use.
 fn cafe(tea: [F64], coffee: [F64], exploration: F64 = 0.5) -> Planner {
@@ -37,10 +38,9 @@ test "a real difference wins, however small" {
 }
 
 type Halves = Int where -20 <= it <= 20
-type ShortRest = Int where 0 <= it <= 3
 
 test "the same whole or half ratings at the same rests tie in any order" (
-  ratings: List<(ShortRest, Halves)>,
+  ratings: List<(TinyRest, Halves)>,
   seed: u32,
 ) {
   var rng = random.new(seed)
