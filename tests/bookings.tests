@@ -1,6 +1,7 @@
 import json
 import rotation { Planner, Problem }
 import ./canteen { canteen, usual }
+import ./crowd { follow_plan }
 import ./drawn { Diner, Dish }
 import ./helpers { listed, menu, reopened }
 
@@ -188,17 +189,11 @@ test "whoever follows the plans is served every booking that was accepted" (even
       }
       :set_min_rest(dish, min_rest) => planner.set_min_rest(dish.name, min_rest) catch _ {}
       :follow_plan(diner, reward) => {
-        next = planner.plan(diner.name).next
         if promised.swap_remove((diner, turns[Int(diner)])) is some(dish) {
-          expect next == :use(dish.name)
+          expect planner.plan(diner.name).next == :use(dish.name)
         }
 
-        if next is :use(name) {
-          planner.record(diner.name, name, F64(reward))
-        } else {
-          planner.skip_turn(diner.name)
-        }
-
+        follow_plan(edit planner, diner.name, (_, _) => F64(reward))
         turns[Int(diner)] += 1
       }
     }

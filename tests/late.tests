@@ -2,7 +2,7 @@
 import json
 import random
 import rotation { Planner, Receipt }
-import ./crowd { Crowd }
+import ./crowd { Crowd, Served, mean_worth, number_of, truthfully }
 import ./helpers { menu, reopened }
 
 fn three_reminders(delay: Size, exploration: F64 = 0.5) -> Crowd {
@@ -17,40 +17,30 @@ fn worth(reminder: Int, rest: Size?, recovery: Size) -> F64 {
   if rest is some(turns) and turns < recovery { top * F64(turns) / F64(recovery) } else { top }
 }
 
-data Sent { reminder: Int, worth: F64 }
-
-fn send(edit crowd: Crowd, turns: Size, recovery: Size) -> List<Sent> {
-  var sent = List<Sent>()
-  for _ in 0..turns {
-    _ = crowd.serve_next((reminder, rest) => {
-      sent.push(Sent { reminder, worth: worth(reminder, rest, recovery) })
-      worth(reminder, rest, recovery)
-    })
-  }
-
-  sent
+fn send(edit crowd: Crowd, turns: Size, recovery: Size) -> List<Served> {
+  crowd.serve(turns, (reminder, rest) => worth(reminder, rest, recovery), truthfully)
 }
 
-fn longest_run(sent: [Sent]) -> Size {
-  sent.chunks_by(one => one.reminder).map(run => run.size).max() else 0
+fn longest_run(sent: [Served]) -> Size {
+  sent.chunks_by(one => one.option).map(run => run.size).max() else 0
 }
 
 test "late responses don't wear out the favorite" {
   var crowd = three_reminders(delay: each(7, 14, 30))
   sent = send(edit crowd, 100, recovery: 2)
-  expect longest_run(sent) <= 4 and sent.sum(one => one.worth) / 100.0 >= 7.0
+  expect longest_run(sent) <= 4 and mean_worth(sent) >= 7.0
 }
 
 test "a favorite that doesn't tire is repeated once late responses show it" {
   var crowd = three_reminders(delay: 14)
-  expect send(edit crowd, 500, recovery: 0).last_items(100).count(one => one.reminder == 0) >= 90
+  expect send(edit crowd, 500, recovery: 0).last_items(100).count(one => one.option == 0) >= 90
 }
 
 test "a try whose response never comes is made again after 50 turns" {
   var crowd = three_reminders(delay: 0), tries = List<Size>()
   for turn in 0..200 {
     _ = crowd.serve_next((reminder, rest) => {
-      if reminder != 0 or rest != 0 { return worth(reminder, rest, recovery: 2) }
+      if reminder != "0" or rest != 0 { return worth(number_of(reminder), rest, recovery: 2) }
       tries.push(turn)
       none
     })
@@ -113,7 +103,9 @@ test "a short rest isn't tried again before any response has shown how it goes" 
       options += 1
     }
 
-    _ = crowd.serve_next((option, rest) => {
+    _ = crowd.serve_next((name, rest) => {
+      option = number_of(name)
+
       // With three options or more, taking them in order never needs a rest under 2.
       if rest is some(turns) and turns < 2 {
         first = first_tries.get_or_insert((option, turns), turn)

@@ -1,85 +1,68 @@
 // Runs the planner against audiences whose true curves are known.
 import random
 import rotation { Choice, Planner }
+import ./crowd { Crowd, follow_plan, mean_worth, number_of, truthfully }
 
 // The true rewards of options "0", "1" and so on, at rests of 0 to 2. The favorite is the best at
 // every turn, but always using it earns 0.5 a turn, and "0 1 2" earns 0.6.
 const truth: List<List<F64>> = [[0.5, 0.55, 1.0], [0.1, 0.3, 0.4], [0.1, 0.2, 0.4], [0.0, 0.1, 0.1]]
 
-fn new_planner(exploration: F64 = 0.5) -> Planner {
+fn worth(option: Int, rest: Size?) -> F64 { truth[option][min(rest else 2, 2)] }
+
+fn new_crowd(exploration: F64 = 0.5) -> Crowd {
   var planner = Planner(exploration: exploration)
   for index in 0..truth.size { planner.add_option("{index}", full_rest: 2) }
-  planner
+  Crowd { planner }
 }
-
-data Turn { option: Int, true_reward: F64 }
-
-// Follows the plan for some turns. `respond` turns a true reward into the one that's reported.
-fn follow(edit planner: Planner, turns: Size, respond: fn(F64) -> F64) -> List<Turn> {
-  var taken = List<Turn>()
-  for _ in 0..turns {
-    :use(name) = planner.plan("ann").next else panic("no option has a minimum rest")
-    option = name.to_int() else panic("options are numbered")
-    true_reward = truth[option][min(planner.rest("ann", name) else 2, 2)]
-    planner.record("ann", name, respond(true_reward))
-    taken.push(Turn { option, true_reward })
-  }
-
-  taken
-}
-
-fn mean_reward(turns: [Turn]) -> F64 { turns.sum(turn => turn.true_reward) / F64(turns.size) }
 
 test "it learns to rest the favorite, and drops the poor option" {
-  var planner = new_planner()
-  turns = follow(edit planner, 300, reward => reward).last_items(100)
+  var crowd = new_crowd()
+  turns = crowd.serve(300, worth, truthfully).last_items(100)
   expect turns.all(turn => turn.option != 3)
 
   // It never quite stops exploring, so a few turns are off the best rotation.
-  expect mean_reward(turns) > 0.59
+  expect mean_worth(turns) > 0.59
 }
 
 test "it learns through noise" {
-  var planner = new_planner(), rng = random.new(each(0..5))
-  turns = follow(edit planner, 600, reward => reward + 0.15 * rng.normal())
-  expect mean_reward(turns.last_items(200)) > 0.58
+  var crowd = new_crowd(), rng = random.new(each(0..5))
+  turns = crowd.serve(600, worth, reward => reward + 0.15 * rng.normal())
+  expect mean_worth(turns.last_items(200)) > 0.58
 
-  favorite = planner.curve("0") else panic("it has had responses")
+  favorite = crowd.planner.curve("0") else panic("it has had responses")
   expect (favorite.reward_at(2) - 1.0).abs() < 0.05 and favorite.reward_at(0) < 0.7
 }
 
 test "exploration gives an unlucky favorite another chance" {
   exploration = each(0.0, 0.5)
-  var planner = new_planner(exploration)
-  for option, reward in [-0.1, 0.4, 0.4, 0.1] { planner.record("bob", "{option}", reward) }
-  turns = follow(edit planner, 300, reward => reward)
+  var crowd = new_crowd(exploration)
+  for option, reward in [-0.1, 0.4, 0.4, 0.1] { crowd.planner.record("bob", "{option}", reward) }
+  turns = crowd.serve(300, worth, truthfully)
   expect turns.any(turn => turn.option == 0) == (exploration > 0.0)
 }
 
 test "the unit of reward makes no difference" {
-  var plain = new_planner(), scaled = new_planner()
-  expect follow(edit plain, 100, reward => reward)
-    == follow(edit scaled, 100, reward => reward * 1024.0)
+  var plain = new_crowd(), scaled = new_crowd()
+  expect plain.serve(100, worth, truthfully) == scaled.serve(100, worth, reward => reward * 1024.0)
 }
 
 test "while all responses are the same, the options take turns" {
   same = each(0.0, 0.1, -7.0)
-  var planner = new_planner()
-  for at, turn in follow(edit planner, 40, _ => same) { expect turn.option == at % 4 }
+  var crowd = new_crowd()
+  for at, turn in crowd.serve(40, worth, _ => same) { expect turn.option == at % 4 }
 }
 
 test "a first miss doesn't shut out the option that's clicked most" {
   var planner = Planner(), rng = random.new(each(0..5)), late_uses_of_best = 0
   for name in ["best", "fair"] { planner.add_option(name, full_rest: 0) }
   planner.record("ann", "best", 0.0)
+  var crowd = Crowd { planner }
   for turn in 0..500 {
-    name = if planner.plan("ann").next == :use("best") { "best" } else { "fair" }
-    planner.record(
-      "ann",
-      name,
-      if rng.chance(if name == "best" { 0.95 } else { 0.7 }) { 1.0 } else { 0.0 },
-    )
-    if turn >= 400 and name == "best" { late_uses_of_best += 1 }
+    served = crowd.serve_next((name, _) => {
+      if rng.chance(if name == "best" { 0.95 } else { 0.7 }) { 1.0 } else { 0.0 }
+    })
+
+    if turn >= 400 and served == "best" { late_uses_of_best += 1 }
   }
 
   expect late_uses_of_best > 90
@@ -94,13 +77,9 @@ fn choice_after_newcomer(seed: u32) -> Choice {
   }
 
   for _ in 0..30 {
-    match planner.plan("ann").next {
-      :use(name) => {
-        top = tops[name.to_int() else panic("options are numbered")]
-        planner.record("ann", name, top * F64(1 + min(planner.rest("ann", name) else 5, 5)))
-      }
-      :none_ready => planner.skip_turn("ann")
-    }
+    follow_plan(edit planner, "ann", (name, rest) => {
+      tops[number_of(name)] * F64(1 + min(rest else 5, 5))
+    })
   }
 
   planner.add_option("new")
@@ -126,12 +105,6 @@ test "a newcomer that's saved to fill an empty turn is still tried within the lo
   }
 
   planner.add_option("new", min_rest: 99)
-  for _ in 0..lookahead {
-    match planner.plan("ann").next {
-      :use(name) => planner.record("ann", name, rng.float())
-      :none_ready => planner.skip_turn("ann")
-    }
-  }
-
+  for _ in 0..lookahead { follow_plan(edit planner, "ann", (_, _) => rng.float()) }
   expect planner.rest("ann", "new") is not none
 }

@@ -1,6 +1,13 @@
 // Follows the plans for playlists whose songs were added with no full rest.
 import random
 import rotation { Planner }
+import ./crowd { Crowd, mean_worth, truthfully }
+
+fn listener(songs: Size, min_rest: Size = 0) -> Crowd {
+  var planner = Planner()
+  for song in 0..songs { planner.add_option("{song}", min_rest) }
+  Crowd { planner }
+}
 
 // Song i's top reward is 5 + i / 10. A play earns a share of that, which grows evenly with its
 // rest until the song has recovered.
@@ -9,17 +16,8 @@ fn reward_of(song: Int, rest: Size?, recovery: Size) -> F64 {
 }
 
 fn mean_reward(songs: Size, recovery: Size, turns: Size) -> F64 {
-  var planner = Planner(), total = 0.0
-  for song in 0..songs { planner.add_option("{song}") }
-  for _ in 0..turns {
-    :use(name) = planner.plan("ann").next else panic("no song has a minimum rest")
-    song = name.to_int() else panic("songs are numbered")
-    reward = reward_of(song, planner.rest("ann", name), recovery)
-    planner.record("ann", name, reward)
-    total += reward
-  }
-
-  total / F64(turns)
+  var crowd = listener(songs)
+  mean_worth(crowd.serve(turns, (song, rest) => reward_of(song, rest, recovery), truthfully))
 }
 
 test "50 songs that need 30 turns to recover earn more than they would in order" {
@@ -42,19 +40,15 @@ test "a playlist with songs to spare earns more than it would in order" {
     > mean_reward_in_order(songs, recovery, turns: 1500)
 }
 
-// Song i of 500 is worth 5 + i / 100 after a rest of 90, and nothing before. Its ratings are noisy.
-fn mean_reward_of_slow_songs(min_rest: Size) -> F64 {
-  var planner = Planner(), rng = random.new(1), total = 0.0
-  for song in 0..500 { planner.add_option("{song}", min_rest) }
-  for _ in 0..4000 {
-    :use(name) = planner.plan("ann").next else panic("there are songs to spare")
-    song = name.to_int() else panic("songs are numbered")
-    reward = if (planner.rest("ann", name) else 90) >= 90 { 5.0 + F64(song) / 100.0 } else { 0.0 }
-    planner.record("ann", name, reward + 2.0 * (2.0 * rng.float() - 1.0))
-    total += reward
-  }
+// Song i of 500 is worth 5 + i / 100 after a rest of 90, and nothing before.
+fn slow_reward_of(song: Int, rest: Size?) -> F64 {
+  if (rest else 90) >= 90 { 5.0 + F64(song) / 100.0 } else { 0.0 }
+}
 
-  total / 4000.0
+// The ratings have noise of up to 2 either way.
+fn mean_reward_of_slow_songs(min_rest: Size) -> F64 {
+  var crowd = listener(500, min_rest), rng = random.new(1)
+  mean_worth(crowd.serve(4000, slow_reward_of, worth => worth + 2.0 * (2.0 * rng.float() - 1.0)))
 }
 
 test "a long, slow playlist earns about half of the 7.5 that it would in order" {

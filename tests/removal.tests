@@ -1,6 +1,7 @@
 // Removes an option whose rewards were wrong, and carries on.
 import json
 import rotation { Plan, Planner, Problem, Reward, Step }
+import ./crowd { Crowd }
 import ./drawn { Diner, Dish, TinyRest }
 import ./helpers { menu, reopened }
 
@@ -23,12 +24,10 @@ const ratings: Map<Text, F64> = Map.of_pairs([("pizza", 9.0), ("salad", 5.0), ("
 
 // Returns the plans that Ann follows for 1,000 turns.
 fn anns_plans(take planner: Planner) -> List<Plan> {
-  var plans = List<Plan>()
+  var crowd = Crowd { planner }, plans = List<Plan>()
   for _ in 0..1000 {
-    plan = planner.plan("ann")
-    :use(dish) = plan.next else panic("no dish has a minimum rest")
-    planner.record("ann", dish, ratings[dish])
-    plans.push(plan)
+    plans.push(crowd.planner.plan("ann"))
+    _ = crowd.serve_next((dish, _) => ratings[dish])
   }
 
   plans
