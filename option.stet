@@ -1,4 +1,5 @@
-// Keeps what a planner knows of one option, and reads it from each format of save.
+// Keeps what a planner knows of one option, and reads it from each format of save. README.md lists
+// the formats, and tests/formats.tests has a text in each.
 
 part of rotation
 
@@ -8,8 +9,8 @@ type Option {
   full_rest: Size,
   responses: Responses,
   // Each option has its own, because a removed one's rewards couldn't be taken out of a total
-  // exactly. It leaves out those that came in an old save. The default lets an old planner be read
-  // inside a caller's own record, where `upgrade` doesn't run unless that record says `is_saved`.
+  // exactly. It leaves out those that came in a first-format save. The default lets one of those
+  // be read inside a caller's plain record, where `upgrade` doesn't run.
   spread: Spread = Spread(),
   // How often it has been chosen since its latest response. Each counts as a try (retry.stet).
   unanswered: Size = 0,

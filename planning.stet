@@ -100,8 +100,8 @@ fn Planner.outlook(self, audience: Str, index: Size, doubt: Doubt) -> Outlook {
   Outlook(option.responses, option.full_rest, doubt, is_waiting)
 }
 
-// Returns the spreads that count toward exploration. An old save's can't be divided among its
-// options, so it only counts while none of its rewards is for an option that has been removed.
+// Returns the spreads that count toward exploration. A first-format save's can't be divided among
+// its options, so it only counts while none of its rewards is for an option that has been removed.
 fn Planner.spreads(self) -> List<Spread> {
   var spreads = List<Spread>(), old_rewards_kept = 0
   for _, option in @options {

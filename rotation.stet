@@ -69,13 +69,13 @@ const default_recovery = 100
 pub type Planner {
   options: Map<Text, Option>,
   audiences: Map<Text, Audience>,
-  // The rewards that came in an old save, which had one spread for all its options, even those that
-  // had been removed.
+  // The rewards that came in a first-format save, which had one spread for all its options, even
+  // those that had been removed.
   old_spread: Spread,
   lookahead: Lookahead,
   exploration: Exploration,
-  // The options that are barred for everyone. This and `calendars` have defaults, since earlier
-  // saves have neither.
+  // The options that are barred for everyone. This and `calendars` have defaults, since the first
+  // two formats of save have neither.
   barred: Set<Text> = Set(),
   // An audience only has a calendar while there's something in it.
   calendars: Map<Text, Calendar> = Map(),

@@ -333,151 +333,11 @@ test "plans and rests agree with each audience's own history" (
   }
 }
 
-test "a planner that's saved and read back is the same" (reports: List<(Diner, Dish, Reward)>) {
-  var planner = planner_with(Dish.all.map(dish => (dish.name, Int(dish))))
-  for (diner, dish, reward) in reports { planner.record(diner.name, dish.name, reward) }
-  restored = reopened(planner)
-  expect restored == planner and restored.plan("ann") == planner.plan("ann")
-}
-
-test "a receipt can be saved until its response comes" {
-  receipt = Receipt { option: "soup", rest: if each(false, true) { 3 } else { none } }
-  expect json.decode<Receipt>(json.encode(receipt)) == receipt
-}
-
-test "a damaged save is refused" {
-  var planner = planner_with([("soup", 0)])
-  for reward in [5.0, 3.0] { planner.record("ann", "soup", reward) }
-  (good, bad) = each(
-    (`"turns":2`, `"turns":1`),
-    (`"rest":0`, `"rest":101`),
-    (`"responses":1`, `"responses":4`),
-    (`"reward":5`, `"reward":"NaN"`),
-    (`"squares":2`, `"squares":-2`),
-    (`"lookahead":5`, `"lookahead":50`),
-  )
-
-  expect json.try_decode<Planner>(json.encode(planner).replace(good, bad)) is none
-}
-
-// As the first release wrote it.
-const first_save = `{"options":{"soup":{"min_rest":1,"full_rest":3,"responses":{"by_rest":[{"rest":3,"reward":2,"responses":1}],"count":1}},`
-  + `"stew":{"min_rest":2,"full_rest":12,"responses":{"by_rest":[{"rest":12,"reward":3,"responses":1}],"count":1}}},`
-  + `"audiences":{"ann":{"turns":2,"last_used":{"soup":0,"stew":1}}},`
-  + `"spread":{"count":2,"mean":2.5,"squares":0.5},"lookahead":5,"exploration":0.5}`
-
-test "a save from the first release is still read" {
-  var planner = Planner()
-  planner.add_option("soup", min_rest: 1, full_rest: 3)
-  planner.add_option("stew", min_rest: 2, full_rest: 12)
-  planner.record("ann", "soup", 2.0)
-  planner.record("ann", "stew", 3.0)
-
-  // All that differs is where the spread of the rewards is kept.
-  for reward in [2.0, 3.0] { planner.old_spread.add(reward) }
-  for name in planner.options.keys() { planner.options[name].spread = Spread() }
-  restored = json.decode<Planner>(first_save)
-  expect restored == planner and restored.options.keys() == ["soup", "stew"]
-}
-
-fn Planner.explores_by(self, rewards: [F64]) -> Bool {
-  var spread = Spread()
-  for reward in rewards { spread.add(reward) }
-  Doubt(@spreads(), 1.0) == Doubt([spread], 1.0)
-}
-
-test "an old save's rewards count toward exploration until an option that had some is removed" {
-  var planner = json.decode<Planner>(first_save)
-  expect planner.explores_by([2.0, 3.0])
-
-  planner.add_option("cake")
-  planner.record("bob", "cake", 1e6)
-  planner.record("ann", "soup", 2.5)
-  planner.remove_option("cake")
-  expect planner.explores_by([2.0, 3.0, 2.5])
-
-  planner.remove_option("stew")
-  expect planner.explores_by([2.5])
-
-  // New responses don't stand in for the old one that's gone.
-  planner.add_option("stew")
-  planner.record("ann", "stew", 4.5)
-  expect reopened(planner).explores_by([2.5, 4.5])
-}
-
-// Written when the default full rest was 10 past the minimum, after rewards of 9, 2 and 7.
-const short_default_save = `{"options":{"a":{"min_rest":2,"full_rest":12,"responses":{"by_rest":[{"rest":12,"reward":6,"responses":3}],"count":3}}},`
-  + `"audiences":{"ann":{"turns":83,"last_used":{"a":82}}},`
-  + `"spread":{"count":3,"mean":6,"squares":26},"lookahead":5,"exploration":0.5}`
-
-test "an option in an old save keeps its full rest" {
-  var planner = json.decode<Planner>(short_default_save)
-  expect planner.curve("a")?.steps == [Step { rest: 12, reward: 6.0, responses: 3 }]
-  expect planner.rest("ann", "a") == 0
-
-  for _ in 0..50 { planner.skip_turn("ann") }
-  planner.record("ann", "a", 10.0)
-  expect planner.curve("a")?.steps == [Step { rest: 12, reward: 7.0, responses: 4 }]
-}
-
-test "a save whose parts disagree is refused" {
-  (good, bad) = each(
-    (`"rest":3`, `"rest":9`),
-    (`"rest":3`, `"rest":4`),
-    (`"full_rest":12`, `"full_rest":11`),
-    (`"count":2`, `"count":0`),
-    (`"count":2,"mean":2.5,"squares":0.5`, `"count":0,"mean":0,"squares":0`),
-    (`"count":2,"mean":2.5,"squares":0.5`, `"count":1,"mean":2,"squares":0`),
-  )
-
-  expect json.try_decode<Planner>(first_save.replace(good, bad)) is none
-}
-
-// With a mean of 7, a first reward of 0.1 once made `record` panic.
-test "a save whose spread has a mean or squares, but no rewards, is refused" {
-  (good, bad) = each((`"mean":0`, `"mean":7`), (`"squares":0`, `"squares":7`))
-  expect json.try_decode<Planner>(json.encode(Planner()).replace(good, bad)) is none
-}
-
-test "a save is read back after an option that had responses is removed" {
-  var planner = json.decode<Planner>(first_save)
-  planner.remove_option("soup")
-  if each(false, true) { planner.add_option("soup", full_rest: 1) }
-  expect reopened(planner) == planner
-}
-
 test "the longest minimum rest means once only" {
   var planner = planner_with([("welcome", 1 << 56)])
   expect menu(planner, "ann") == "welcome - - - -"
   planner.record("ann", "welcome", 1.0)
   expect menu(planner, "ann") == "- - - - -"
-}
-
-// Adding the turns of the lookahead to this rest once overflowed.
-test "the longest rest that a save can hold is planned for" {
-  planner = json.decode<Planner>(first_save.replace(`"turns":2`, "\"turns\":{1 << 56}"))
-  expect planner.plan("ann") == planner.plan("bob")
-}
-
-test "any planner that a save can hold has a plan" (planner: Planner) {
-  restored = reopened(planner)
-  for audience in planner.audiences.keys() + ["someone new"] {
-    expect restored.plan(audience) == planner.plan(audience)
-  }
-}
-
-// The test above is seldom given an option that has responses.
-test "an option with responses has a plan, whatever a save says it's waiting for" (
-  reports: List<(Diner, Dish, Reward)>,
-  unanswered: Size,
-  waiting_for: Wait?,
-) {
-  var planner = planner_with(Dish.all.map(dish => (dish.name, 0)))
-  for (diner, dish, reward) in reports { planner.record(diner.name, dish.name, reward) }
-  planner.options["soup"].unanswered = unanswered
-  planner.options["soup"].trial = waiting_for
-  restored = reopened(planner)
-  for diner in Diner.all { expect restored.plan(diner.name) == planner.plan(diner.name) }
 }
 
 test "a long playlist is planned at the longest lookahead" {

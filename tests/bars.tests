@@ -115,18 +115,3 @@ test "an unknown option can't be barred, or have its bars lifted" {
   expect planner.lift_bar_for_everyone(dish) fails :unknown_option(_)
   expect planner == before
 }
-
-// The canteen, as the last release before bars and bookings wrote it.
-const earlier_save = `{"options":{"fish":{"stet_version":2,"min_rest":2,"full_rest":102,"responses":{"by_rest":[{"rest":102,"reward":9,"responses":1}],"count":1},"spread":{"count":1,"mean":9,"squares":0}},`
-  + `"pasta":{"stet_version":2,"min_rest":1,"full_rest":101,"responses":{"by_rest":[{"rest":101,"reward":6,"responses":1}],"count":1},"spread":{"count":1,"mean":6,"squares":0}},`
-  + `"soup":{"stet_version":2,"min_rest":0,"full_rest":100,"responses":{"by_rest":[{"rest":100,"reward":3,"responses":1}],"count":1},"spread":{"count":1,"mean":3,"squares":0}}},`
-  + `"audiences":{"tom":{"turns":3,"last_used":{"fish":0,"pasta":1,"soup":2}}},`
-  + `"spread":{"count":0,"mean":0,"squares":0},"lookahead":5,"exploration":0}`
-
-test "an earlier save opens with no bars or bookings, and is written back as it was" {
-  planner = json.decode<Planner>(earlier_save)
-  expect planner == canteen() and json.encode(planner) == earlier_save
-  for audience in ["ann", "bob"] {
-    expect menu(planner, audience) == usual and planner.bookings(audience) == []
-  }
-}

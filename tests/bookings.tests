@@ -158,22 +158,6 @@ test "the furthest turn can be booked, however many have passed" {
   expect listed(reopened(planner), "ann") == "fish {1 << 56}"
 }
 
-test "a save whose bars or bookings couldn't have been made is refused" {
-  var planner = canteen()
-  planner.bar_turns("ann", "soup", first: 1, last: 2)
-  for turn in [2, 5] { planner.book("ann", "fish", turn) }
-  (good, bad) = each(
-    (`[5,"fish"]`, `[4,"fish"]`),
-    (`[5,"fish"]`, `[5,"cake"]`),
-    (`[2,"fish"]`, `[-1,"fish"]`),
-    (`[5,"fish"]`, "[{Int.max_value()},\"fish\"]"),
-    (`"first":1`, `"first":3`),
-    (`"barred":[],`, ""),
-  )
-
-  expect json.try_decode<Planner>(json.encode(planner).replace(good, bad)) is none
-}
-
 type Turn = Int where 0 <= it <= 9
 type Event = book(Diner, Dish, Turn) | set_min_rest(Dish, Turn) | follow_plan(Diner, i8)
 

@@ -3,6 +3,7 @@ import json
 import rotation { Plan, Planner, Problem, Reward, Step }
 import ./crowd { Crowd }
 import ./drawn { Diner, Dish, TinyRest }
+import ./formats { first_format_wild_reward }
 import ./helpers { menu, reopened }
 
 // Bob has cake, which is then removed. His response may never come.
@@ -43,17 +44,8 @@ test "the plans are the same whatever the removed dish's reward was, and after a
   expect anns_plans(planner) == anns_plans(planner_after_cake(1e6))
 }
 
-// An old save of the planner just before the cake's removal.
-const spoiled_save =
-  `{"options":{"pizza":{"min_rest":0,"full_rest":10,"responses":{"by_rest":[],"count":0}},`
-    + `"salad":{"min_rest":0,"full_rest":10,"responses":{"by_rest":[],"count":0}},`
-    + `"soup":{"min_rest":0,"full_rest":10,"responses":{"by_rest":[],"count":0}},`
-    + `"cake":{"min_rest":0,"full_rest":10,"responses":{"by_rest":[{"rest":10,"reward":1000000,"responses":1}],"count":1}}},`
-    + `"audiences":{"bob":{"turns":1,"last_used":{"cake":0}}},`
-    + `"spread":{"count":1,"mean":1000000,"squares":0},"lookahead":5,"exploration":0.5}`
-
-test "an old save is cured too, whether the dish is removed before it or after" {
-  var save = json.parse(spoiled_save).tree()
+test "a save in the first format is cured too, whether the dish is removed before it or after" {
+  var save = json.parse(first_format_wild_reward).tree()
   was_removed = each(false, true)
   if was_removed { _ = save.remove_at(["options", "cake"]) }
   var planner = json.decode<Planner>(save.json())

@@ -1,13 +1,128 @@
-// Reads old saves, and saves that have had a part cut out.
+// Saves planners and reads them back, whole and damaged. formats.tests has the saved texts.
 import json { Json }
-import rotation { Planner }
-import ./drawn { Dish }
+import rotation { Planner, Receipt, Reward }
+import ./canteen { canteen }
+import ./drawn { Diner, Dish }
+import ./formats {
+  Canteen, SavedCanteen, field_by_itself, first_format, fish_planner, first_format_no_responses,
+  without,
+}
+import ./helpers { planner_with, reopened }
 
-// Returns a save without the member at a path. It's still valid JSON.
-fn without(save: Str, path: [Str]) -> Text {
-  var tree = json.parse(save).tree()
-  _ = tree.remove_at(path) else panic("the save has no {path.join(".")}")
-  tree.json()
+// Returns a planner after Ann has had some dishes. Each may have no response.
+fn planner_after(take planner: Planner, reports: [(Dish, i8?)]) -> Planner {
+  for (dish, response) in reports {
+    if planner.min_rest(dish.name) is none { planner.add_option(dish.name) }
+    receipt = planner.record_choice("ann", dish.name)
+    if response is some(reward) { planner.record_response(receipt, F64(reward)) }
+  }
+
+  planner
+}
+
+fn upgraded_planner() -> Planner { json.decode<Planner>(first_format_no_responses) }
+
+test "a planner that's saved and read back is the same" (reports: List<(Diner, Dish, Reward)>) {
+  var planner = planner_with(Dish.all.map(dish => (dish.name, Int(dish))))
+  for (diner, dish, reward) in reports { planner.record(diner.name, dish.name, reward) }
+  restored = reopened(planner)
+  expect restored == planner and restored.plan("ann") == planner.plan("ann")
+}
+
+test "a receipt can be saved until its response comes" {
+  receipt = Receipt { option: "soup", rest: if each(false, true) { 3 } else { none } }
+  expect json.decode<Receipt>(json.encode(receipt)) == receipt
+}
+
+test "a save is read back after an option that had responses is removed" {
+  var planner = json.decode<Planner>(first_format)
+  planner.remove_option("soup")
+  if each(false, true) { planner.add_option("soup", full_rest: 1) }
+  expect reopened(planner) == planner
+}
+
+// Adding the turns of the lookahead to this rest once overflowed.
+test "the longest rest that a save can hold is planned for" {
+  planner = json.decode<Planner>(first_format.replace(`"turns":2`, "\"turns\":{1 << 56}"))
+  expect planner.plan("ann") == planner.plan("bob")
+}
+
+test "however a planner was saved, it reads back the same by itself or in a saved record" (
+  is_upgraded: Bool,
+  reports: List<(Dish, i8?)>,
+  removes_soup: Bool,
+) {
+  var planner =
+    planner_after(if is_upgraded { upgraded_planner() } else { fish_planner() }, reports)
+
+  // The soup may have had rewards in the first format.
+  if removes_soup and planner.min_rest("soup") is not none { planner.remove_option("soup") }
+  plain = json.encode(Canteen { planner })
+  expect json.decode<Canteen>(plain).planner == planner
+  alone = "\{\"planner\":{json.encode(planner)}}"
+  for text in [plain, json.encode(SavedCanteen { planner }), alone] {
+    expect field_by_itself(text) == planner and json.decode<SavedCanteen>(text).planner == planner
+    expect json.decode_saved<SavedCanteen>(text).planner == planner
+  }
+}
+
+// README.md gives this limit, and both ways round it.
+test "a planner that was saved by itself has to be read by itself or in a saved record" {
+  planner = fish_planner()
+  text = "\{\"planner\":{json.encode(planner)}}"
+  expect json.decode<Canteen>(text) fails json.Error { .. }
+  expect Canteen { planner: field_by_itself(text) }.planner == planner
+  expect json.decode<SavedCanteen>(text).planner == planner
+}
+
+test "a damaged save is refused" {
+  var planner = planner_with([("soup", 0)])
+  for reward in [5.0, 3.0] { planner.record("ann", "soup", reward) }
+  (good, bad) = each(
+    (`"turns":2`, `"turns":1`),
+    (`"rest":0`, `"rest":101`),
+    (`"responses":1`, `"responses":4`),
+    (`"reward":5`, `"reward":"NaN"`),
+    (`"squares":2`, `"squares":-2`),
+    (`"lookahead":5`, `"lookahead":50`),
+  )
+
+  expect json.try_decode<Planner>(json.encode(planner).replace(good, bad)) is none
+}
+
+test "a save whose parts disagree is refused" {
+  (good, bad) = each(
+    (`"rest":3`, `"rest":9`),
+    (`"rest":3`, `"rest":4`),
+    (`"full_rest":12`, `"full_rest":11`),
+    (`"count":2`, `"count":0`),
+    (`"count":2,"mean":2.5,"squares":0.5`, `"count":0,"mean":0,"squares":0`),
+    (`"count":2,"mean":2.5,"squares":0.5`, `"count":1,"mean":2,"squares":0`),
+  )
+
+  expect json.try_decode<Planner>(first_format.replace(good, bad)) is none
+}
+
+// With a mean of 7, a first reward of 0.1 once made `record` panic.
+test "a save whose spread has a mean or squares, but no rewards, is refused" {
+  (good, bad) = each((`"mean":0`, `"mean":7`), (`"squares":0`, `"squares":7`))
+  expect json.try_decode<Planner>(json.encode(Planner()).replace(good, bad)) is none
+}
+
+test "a save whose bars or bookings couldn't have been made is refused" {
+  var planner = canteen()
+  planner.bar_turns("ann", "soup", first: 1, last: 2)
+  for turn in [2, 5] { planner.book("ann", "fish", turn) }
+  (good, bad) = each(
+    (`[5,"fish"]`, `[4,"fish"]`),
+    (`[5,"fish"]`, `[5,"cake"]`),
+    (`[2,"fish"]`, `[-1,"fish"]`),
+    (`[5,"fish"]`, "[{Int.max_value()},\"fish\"]"),
+    (`"first":1`, `"first":3`),
+    (`"barred":[],`, ""),
+  )
+
+  expect json.try_decode<Planner>(json.encode(planner).replace(good, bad)) is none
 }
 
 test "a save that lacks an option's responses is refused" {
@@ -23,6 +138,25 @@ test "a save that lacks an option's responses is refused" {
   )
 
   expect json.decode<Planner>(damaged) fails json.Error { .. }
+}
+
+test "responses can't be cut out of a save that has bars and bookings either" {
+  damaged = without(json.encode(fish_planner()), ["options", "fish", "responses"])
+  expect json.decode<Planner>(damaged) fails json.Error { .. }
+}
+
+test "a planner from a plain record is refused anywhere if an option's responses are cut out" (
+  is_upgraded: Bool,
+  reports: [(Dish, i8?); 4],
+) {
+  // Until it has had a response since the upgrade, the soup looks just as it did in the first
+  // format.
+  start = if is_upgraded { upgraded_planner() } else { fish_planner() }
+  planner = planner_after(start, reports + [(:soup, 5)])
+  damaged = without(json.encode(Canteen { planner }), ["planner", "options", "soup", "responses"])
+  expect field_by_itself(damaged) fails json.Error { .. }
+  expect json.decode<SavedCanteen>(damaged) fails json.Error { .. }
+  expect json.decode<Canteen>(damaged) fails json.Error { .. }
 }
 
 // Lists the path of every field of every record in a save. An entry of a Map isn't a field, since a
@@ -42,131 +176,18 @@ fn fields_in(tree: json.Tree, path: [Text]) -> List<List<Text>> {
   found
 }
 
-fn expect_every_field_needed(planner: Planner) {
-  save = json.encode(planner)
+test "with no calendars, a save can only lack an option's version, spread, unanswered or trial" (
+  is_upgraded: Bool,
+  reports: [(Dish, i8?); 4],
+) {
+  save =
+    json.encode(planner_after(if is_upgraded { upgraded_planner() } else { Planner() }, reports))
   needless = fields_in(json.parse(save).tree(), []).filter(path => {
     json.try_decode<Planner>(without(save, path.map(name => name[..]))) is not none
   })
 
-  // An old save's options have none of these, and none holds any of a curve.
+  // An option in the first format has none of these, and none holds any of a curve.
   expect needless.all(path => {
     path is ["options", _, "stet_version" | "spread" | "unanswered" | "trial"]
   })
-}
-
-// An old save may lack responses, as this one does for the pasta.
-const old_save = `{"options":{"soup":{"min_rest":1,"full_rest":3,"responses":{"by_rest":[{"rest":3,"reward":2,"responses":1}],"count":1}},`
-  + `"pasta":{"min_rest":2,"full_rest":12}},`
-  + `"audiences":{"ann":{"turns":2,"last_used":{"soup":0,"pasta":1}}},`
-  + `"spread":{"count":2,"mean":2.5,"squares":0.5},"lookahead":5,"exploration":0.5}`
-
-test "an option that lacks its responses in an old save has no curve" {
-  planner = json.decode<Planner>(old_save)
-  expect planner.curve("pasta") is none and planner.curve("soup")?.reward_at(3) == 2.0
-}
-
-test "no field can be left out of a save, even of a planner that came from an old one" (
-  is_from_old_save: Bool,
-  reports: [(Dish, i8?); 4],
-) {
-  var planner = if is_from_old_save { json.decode<Planner>(old_save) } else { Planner() }
-  for (dish, response) in reports {
-    if planner.min_rest(dish.name) is none { planner.add_option(dish.name) }
-    receipt = planner.record_choice("ann", dish.name)
-    if response is some(reward) { planner.record_response(receipt, F64(reward)) }
-  }
-
-  expect_every_field_needed(planner)
-}
-
-// Stet records no versions inside a type that doesn't say `is_saved`.
-data Canteen is Json { planner: Planner }
-
-test "an old planner opens inside a caller's own record" {
-  save = without(old_save, ["options", "pasta"])
-  expect json.decode<Canteen>("\{\"planner\":{save}}").planner == json.decode<Planner>(save)
-}
-
-data SavedCanteen { planner: Planner }
-
-SavedCanteen is Json { is_saved = true }
-
-fn fish_planner() -> Planner {
-  var planner = Planner()
-  planner.add_option("fish", min_rest: 2)
-  planner.record("ann", "fish", 9.0)
-  planner.bar("tom", "fish")
-  planner.book("bob", "fish", turn: 3)
-  planner
-}
-
-// That planner in a plain record, as the last release before retries wrote it.
-const plain_fish = `{"planner":{"options":{"fish":{"min_rest":2,"full_rest":102,"responses":{"by_rest":[{"rest":102,"reward":9,"responses":1}],"count":1},"spread":{"count":1,"mean":9,"squares":0}}},`
-  + `"audiences":{"ann":{"turns":1,"last_used":{"fish":0}}},`
-  + `"spread":{"count":0,"mean":0,"squares":0},"lookahead":5,"exploration":0.5,`
-  + `"calendars":{"tom":{"now":0,"barred":["fish"],"barred_spans":{},"bookings":[]},`
-  + `"bob":{"now":0,"barred":[],"barred_spans":{},"bookings":[[3,"fish"]]}}}}`
-
-fn field_by_itself(record: Str) -> Planner { json.parse(record).at("planner").decode<Planner>() }
-
-test "a planner from a plain record opens by itself, and in a record that's marked as saved" {
-  planner = fish_planner()
-  text = each(json.encode(Canteen { planner }), plain_fish)
-  opened = each(field_by_itself(text), json.decode<SavedCanteen>(text).planner)
-  expect opened == planner
-  for audience in ["ann", "bob", "tom"] { expect opened.plan(audience) == planner.plan(audience) }
-}
-
-test "the fish's responses still can't be cut out of a planner that's saved by itself" {
-  damaged = without(json.encode(fish_planner()), ["options", "fish", "responses"])
-  expect json.decode<Planner>(damaged) fails json.Error { .. }
-}
-
-// The reports may have no responses, and the soup may be removed, with an old save's rewards.
-fn planner_after(is_from_old_save: Bool, reports: [(Dish, i8?)], removes_soup: Bool) -> Planner {
-  var planner = if is_from_old_save { json.decode<Planner>(old_save) } else { fish_planner() }
-  for (dish, response) in reports {
-    if planner.min_rest(dish.name) is none { planner.add_option(dish.name) }
-    receipt = planner.record_choice("ann", dish.name)
-    if response is some(reward) { planner.record_response(receipt, F64(reward)) }
-  }
-
-  if removes_soup and planner.min_rest("soup") is not none { planner.remove_option("soup") }
-  planner
-}
-
-test "however a planner was saved, it reads back the same by itself or in a saved record" (
-  is_from_old_save: Bool,
-  reports: List<(Dish, i8?)>,
-  removes_soup: Bool,
-) {
-  planner = planner_after(is_from_old_save, reports, removes_soup)
-  plain = json.encode(Canteen { planner })
-  expect json.decode<Canteen>(plain).planner == planner
-  alone = "\{\"planner\":{json.encode(planner)}}"
-  for text in [plain, json.encode(SavedCanteen { planner }), alone] {
-    expect field_by_itself(text) == planner and json.decode<SavedCanteen>(text).planner == planner
-    expect json.decode_saved<SavedCanteen>(text).planner == planner
-  }
-}
-
-test "a planner from a plain record is refused anywhere if an option's responses are cut out" (
-  is_from_old_save: Bool,
-  reports: [(Dish, i8?); 4],
-) {
-  // Until it has had a response since the old save, the soup looks just like an old save's option.
-  planner = planner_after(is_from_old_save, reports + [(:soup, 5)], removes_soup: false)
-  damaged = without(json.encode(Canteen { planner }), ["planner", "options", "soup", "responses"])
-  expect field_by_itself(damaged) fails json.Error { .. }
-  expect json.decode<SavedCanteen>(damaged) fails json.Error { .. }
-  expect json.decode<Canteen>(damaged) fails json.Error { .. }
-}
-
-// README.md gives this limit, and both ways round it.
-test "a planner that was saved by itself has to be read by itself or in a saved record" {
-  planner = fish_planner()
-  text = "\{\"planner\":{json.encode(planner)}}"
-  expect json.decode<Canteen>(text) fails json.Error { .. }
-  expect Canteen { planner: field_by_itself(text) }.planner == planner
-  expect json.decode<SavedCanteen>(text).planner == planner
 }
