@@ -11,10 +11,10 @@
 8. The same clicks, or whole or half stars, at the same rests give the same curve in any order.
 9. If the plans are followed, every accepted booking is served on its turn, unless it's cancelled, or its option is barred or removed. An audience's bookings of one option are a minimum rest apart, whether or not they can be kept, since a lifted bar could otherwise leave two that can't both be served.
 10. A bar or a booking stays with its turns as they draw near. Once they've passed it's gone, and takes no room in a save.
-11. Removing an option cancels its own bookings, and changes no other option's curve, nobody's rests and no bar. Its rewards then make no difference to any plan, however large they were, unless they came in an old save.
+11. Removing an option cancels its own bookings, and changes no other option's curve, nobody's rests and no bar. Its rewards then make no difference to any plan, however large they were, unless they came in a first-format save.
 12. Changing a minimum rest changes no curve, full rest, bar or booking, nobody's rests and no other option's settings. Plans are then those of a planner that had the new minimum and the same full rest from the start, and was told the same choices and responses.
-13. Every save that a planner writes is read back the same, by itself or in a record that's marked as saved, however it was written. Every old one opens with the same options, order, settings, curves and rests, and no bars or bookings.
-14. A save is refused if it has responses beyond an option's full rest, or more responses than its spreads of rewards have counted. A new one is refused if an option's responses have been left out, unless it came from a plain record and that option has had none outside an old save.
+13. Every save that a planner writes is read back the same, by itself or in a record that's marked as saved, however it was written. One in an earlier format opens with the same options, order, settings, curves and rests, and with no bars or bookings unless it had them.
+14. A save is refused if it has responses beyond an option's full rest, or more responses than its spreads of rewards have counted. It's also refused if an option's responses have been left out, unless that option has no `stet_version` and has had none outside a first-format save.
 15. A step of the search takes no longer for more options, however many are resting.
 
 ## Other rules that a user would notice
@@ -25,8 +25,6 @@
 - A `full_rest` that's no more than `min_rest` means that the option is fully recovered whenever it's ready.
 - Only a plan's first turn is kept for a retry, so its later turns don't show one that's coming.
 - An option waits for one response at a time, and any audience's response at that rest ends the wait. A choice that's off the plan, or a first use, starts a wait as any other does.
-- A late response to a removed option is refused, unless the option has been added again. Then it counts, even if its choice came before the removal.
-- An unknown option is the first reason for a refusal, ahead of a bar's backward turns and a booking's three reasons.
 - A removed option is unknown, so its bars can't be lifted until it's added again.
 - Booking an option again for the same turn is refused as already booked.
 - The booking that's named when a longer minimum rest is refused is the soonest of its audience's that would be short of rest. There may be others.

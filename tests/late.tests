@@ -31,6 +31,12 @@ test "late responses don't wear out the favorite" {
   expect longest_run(sent) <= 4 and mean_worth(sent) >= 7.0
 }
 
+test "the reminders earn what README.md says" {
+  (delay, expected) = each((0, "7.7"), (7, "7.7"), (14, "7.7"), (30, "7.8"))
+  var crowd = three_reminders(delay)
+  expect mean_worth(send(edit crowd, 100, recovery: 2)).to_fixed(1) == expected
+}
+
 test "a favorite that doesn't tire is repeated once late responses show it" {
   var crowd = three_reminders(delay: 14)
   expect send(edit crowd, 500, recovery: 0).last_items(100).count(one => one.option == 0) >= 90
