@@ -62,5 +62,5 @@ fn Option.learn(edit self, rest: Size?, reward: Reward) {
   @responses.add(counted, reward)
   @spread.add(reward)
   @unanswered = 0
-  @trial = waiting.after_response(@trial, counted)
+  if @trial is some(wait) and wait.is_ended_by(counted) { @trial = none }
 }

@@ -95,8 +95,10 @@ fn Planner.candidates(self, audience: Str) -> List<Candidate> {
 
 fn Planner.outlook(self, audience: Str, index: Size, doubt: Doubt) -> Outlook {
   option = @options.value_at(index)
-  rest = @rest(audience, @options.key_at(index))
-  is_waiting = waiting.is_waiting(option.trial, rest, @exploration)
+
+  // Looking up a rest takes time, so it's only done for an option that has a wait.
+  is_waiting = waiting.heeded(option.trial, @exploration) is some(wait)
+    and wait.lasts(@rest(audience, @options.key_at(index)))
   Outlook(option.responses, option.full_rest, doubt, is_waiting)
 }
 

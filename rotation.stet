@@ -288,7 +288,8 @@ pub fn Planner.record_choice(edit self, audience: Str, option: Str) -> ignorable
   receipt = Receipt { option, rest: @rest(audience, option) }
   @audiences.get_or_insert(audience, Audience()).use(option)
   advance_calendar(edit @calendars, audience)
-  @options[option].note_choice(receipt.rest)
+  edit chosen = @options.get(option) else panic("it has just been found")
+  chosen.note_choice(receipt.rest)
   receipt
 }
 

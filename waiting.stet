@@ -15,11 +15,14 @@ pub data Wait { rest: Size, turns_waited: u8 }
 
 pub Wait is Json
 
-// Whether an option is waiting in an audience's coming turn, given its rest for that audience. With
-// no exploration the curves are taken at their word, so its wait is counted but has no effect.
-pub fn is_waiting(wait: Wait?, rest: Size?, exploration: F64) -> Bool {
-  exploration > 0.0 and wait?.after(rest) is not none
+// Returns the wait that plans go by. With no exploration the curves are taken at their word, so a
+// wait is still counted and saved, but has no effect.
+pub fn heeded(wait: Wait?, exploration: F64) -> Wait? {
+  if exploration > 0.0 { wait } else { none }
 }
+
+// Whether a wait lasts into an audience's coming turn, given the option's rest for that audience.
+pub fn Wait.lasts(self, rest: Size?) -> Bool { @after(rest) is not none }
 
 // Returns an option's wait once it has been chosen after a rest. It only has one at a time.
 pub fn after_choice(wait: Wait?, rest: Size?, responses: Responses, full_rest: Size) -> Wait? {
@@ -29,10 +32,8 @@ pub fn after_choice(wait: Wait?, rest: Size?, responses: Responses, full_rest: S
   Wait { rest: counted, turns_waited: 0 }
 }
 
-// Returns an option's wait once a response has been counted at a rest.
-pub fn after_response(wait: Wait?, counted_rest: Size) -> Wait? {
-  if wait?.rest == counted_rest { none } else { wait }
-}
+// Only a response that's counted at the wait's own rest ends it.
+pub fn Wait.is_ended_by(self, counted_rest: Size) -> Bool { counted_rest == @rest }
 
 // Returns the wait as of an audience's coming turn, given the option's rest for that audience, or
 // none if it's over by then.
